@@ -1,0 +1,61 @@
+// Lists the tokens in a short form, or else returns the mistake and its place.
+fn outline(source: Str) -> Text {
+  var parts = List<Text>()
+  each_token(source, (token, _) => parts.push(describe(token))) catch e {
+    return "{e.line}:{e.column}: {e.message}"
+  }
+
+  parts.join("|")
+}
+
+fn describe(token: Token) -> Text {
+  match token {
+    :start(name, attributes) =>
+      name.spelling() + attributes.map(a => " {a.name.spelling()}={a.value}").join("")
+    :end => "/"
+    :text(text) => "'{text}'"
+    :comment(comment) => "!{comment}"
+    :instruction(target, content) => "?{target}({content})"
+  }
+}
+
+test "a document is split into tokens" {
+  expect outline("<!--a-->\n<p:r x = '1' q:y=\"2\" >hi<e/><?go  now ?></p:r >\n<?end?>")
+    == "!a|p:r x=1 q:y=2|'hi'|e|/|?go(now )|/|?end()"
+}
+
+test "characters, references and CDATA sections join into one text" {
+  expect outline("<r>a]]&gt;<![CDATA[<&]]]>&#98;></r>") == "r|'a]]><&]b>'|/"
+  expect outline("<r><![CDATA[]]><e/><![CDATA[]]></r>") == "r|e|/|/"
+}
+
+test "a tab or a line break in a value is a space, unless it's escaped" {
+  expect outline("<r a='\t\n&#9;&#10;\">' b=\"'\"/>") == "r a=  \t\n\"> b='|/"
+}
+
+test "each mistake is reported with its place" {
+  (source, message) = each(
+    ("", "1:1: expected the root element"),
+    ("hi<r/>", "1:1: expected the root element"),
+    ("</r>", "1:2: expected a name"),
+    ("<r/><r/>", "1:5: expected nothing more after the root element"),
+    ("<r>\n<e>", "2:4: the document ends before </e>"),
+    ("<r>\n é</p:r>", "2:3: expected </r>, not </p:r>"),
+    ("<r></r a>", "1:8: expected >"),
+    ("<a:b:c/>", "1:2: a:b:c isn't a valid name"),
+    ("<r a/>", "1:5: expected ="),
+    ("<r a=1/>", "1:6: expected a value in quotes"),
+    ("<r a='1'b='2'/>", "1:9: expected >"),
+    ("<r a='1/>", "1:6: this value has no closing '"),
+    ("<r a='<'/>", "1:7: a < in a value must be &lt;"),
+    ("<r>a & b</r>", "1:6: an & that starts no reference must be &amp;"),
+    ("<r>]]></r>", "1:4: a ]]> in text must be ]]&gt;"),
+    ("<r><![CDATA[</r>", "1:4: this <![CDATA[ has no closing ]]>"),
+    ("<r><!-- a -- b --></r>", "1:4: a comment can't contain --"),
+    ("<r><!-- a ---></r>", "1:4: a comment can't contain --"),
+    ("<r><!--></r>", "1:4: this <!-- has no closing -->"),
+    ("<r><? a?></r>", "1:4: expected a name after <?"),
+    ("<r><?XML a?></r>", "1:4: <?XML is reserved for a declaration at the very start"),
+  )
+  expect outline(source) == message
+}
