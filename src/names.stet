@@ -9,6 +9,8 @@ pub type Namespace = Frozen<Text>
 // What a name means, whichever prefix it was written with.
 pub data Name { namespace: Namespace, local: Text }
 
+pub Name is Ordered
+
 pub fn Name.new(namespace: Str, local: Str) -> Name {
   Name { namespace: Frozen.of(copy namespace), local }
 }

@@ -1,0 +1,135 @@
+// Reads a document, and resolves every name in it, as Namespaces in XML 1.0 says.
+import scan
+import ./document { Attribute, Node }
+import ./names { Name, Namespace, WrittenName }
+import ./scope { Declaration, Scope }
+import ./tokens { Token, WrittenAttribute }
+
+pub type Document {
+  pub readonly nodes: List<Node> = [],
+  pub readonly offsets: List<Size> = [],  // This is where each node starts in the source.
+}
+
+data Mistake { offset: Size, message: Text }
+
+type Reader {
+  document: Document = Document {},
+  scope: Scope,
+  scope_sizes: List<Size> = [],  // This is the scope's size just outside each open element.
+  no_namespace: Namespace,
+}
+
+pub fn read(source: Str) -> Document {
+  var reader = Reader()
+  tokens.each_token(
+    source,
+    (take token, offset) => reader.add(token, offset),
+  ) catch Mistake(mistake) {
+    fail scan.new(source).error_at(mistake.offset, mistake.message)
+  }
+
+  take reader.document
+}
+
+fn Reader.new() -> Reader {
+  no_namespace = Frozen.of("")
+  var scope = Scope()
+  scope.declare(Declaration { prefix: "", namespace: no_namespace })
+  scope.declare(Declaration { prefix: "xml", namespace: Frozen.of(copy names.xml_namespace) })
+  Reader { scope, no_namespace }
+}
+
+fn Reader.add(edit self, take token: Token, offset: Size) {
+  node: Node = match take token {
+    :start(name, attributes) => @start_element(name, attributes, offset)
+    :end => @end_element()
+    :text(text) => :text(text)
+    :comment(comment) => :comment(comment)
+    :instruction(target, content) => :instruction(target, content)
+  }
+
+  @document.nodes.push(node)
+  @document.offsets.push(offset)
+}
+
+fn Reader.start_element(
+  edit self,
+  tag: WrittenName,
+  take written: List<WrittenAttribute>,
+  offset: Size,
+) -> Node {
+  // A declaration covers its whole tag, even the names that come before it.
+  @scope_sizes.push(@scope.declarations.size)
+  @declare_all(written)
+
+  name = @resolve(tag, offset)
+  var attributes = List<Attribute>()
+  for attribute in take written {
+    if declared_prefix(attribute.name) is none { attributes.push(@resolve_attribute(attribute)) }
+  }
+
+  sorted = document.sort_attributes(attributes) catch repeated {
+    fail Mistake(offset, "this element has the attribute {repeated.name.expanded()} twice")
+  }
+
+  :start(name, sorted)
+}
+
+fn Reader.end_element(edit self) -> Node {
+  @scope.truncate(@scope_sizes.pop() else panic("each end follows its start"))
+  :end
+}
+
+fn Reader.declare_all(edit self, attributes: [WrittenAttribute]) {
+  var declared = Set<Str>()
+  for attribute in attributes {
+    prefix = declared_prefix(attribute.name) else continue
+    if declared.has(prefix) {
+      fail Mistake(attribute.offset, "this element has {attribute.name.spelling()} twice")
+    }
+
+    if declaration_mistake(prefix, attribute.value) is some(mistake) {
+      fail Mistake(attribute.offset, mistake)
+    }
+
+    declared.add(prefix)
+    @scope.declare(Declaration { prefix, namespace: Frozen.of(attribute.value) })
+  }
+}
+
+// Returns the prefix that an attribute of this name declares, or none if it's not a declaration.
+fn declared_prefix(name: WrittenName) -> Str? {
+  if name.prefix == "xmlns" { return name.local }
+  if name.prefix.is_empty() and name.local == "xmlns" { "" } else { none }
+}
+
+fn declaration_mistake(prefix: Str, namespace: Str) -> Text? {
+  if prefix == "xmlns" or namespace == names.xmlns_namespace {
+    "the prefix xmlns and its namespace can't be declared"
+  } else if (prefix == "xml") != (namespace == names.xml_namespace) {
+    "the prefix xml and {names.xml_namespace} can only go with each other"
+  } else if namespace.is_empty() and not prefix.is_empty() {
+    "the prefix {prefix} can't have an empty namespace"
+  } else {
+    none
+  }
+}
+
+fn Reader.resolve(self, name: WrittenName, offset: Size) -> Name {
+  namespace = @scope.lookup(name.prefix)
+    else fail Mistake(offset, "the prefix {name.prefix} of {name.spelling()} isn't declared")
+  Name { namespace, local: name.local }
+}
+
+fn Reader.resolve_attribute(self, take attribute: WrittenAttribute) -> Attribute {
+  // The default namespace doesn't apply to an attribute's name.
+  name = if attribute.name.prefix.is_empty() {
+    Name { namespace: @no_namespace, local: attribute.name.local }
+  } else {
+    @resolve(attribute.name, attribute.offset)
+  }
+
+  Attribute { name, value: take attribute.value }
+}
+
+fn Mistake.new(offset: Size, message: Str) -> Mistake { Mistake { offset, message } }
