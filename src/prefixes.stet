@@ -1,0 +1,73 @@
+// Chooses a prefix for each namespace. It sees only addresses, so the prefixes that a document came
+// with can't affect the choice. A prefix is made from its address, and not from a running count, so
+// that adding a namespace to a document seldom renames the others.
+import ./names
+
+pub table Customary | namespace: Str {
+  xml               | names.xml_namespace
+  xs                | "http://www.w3.org/2001/XMLSchema"
+  xsi               | "http://www.w3.org/2001/XMLSchema-instance"
+  xsl               | "http://www.w3.org/1999/XSL/Transform"
+  ds                | "http://www.w3.org/2000/09/xmldsig#"
+  dc                | "http://purl.org/dc/elements/1.1/"
+  rdf               | "http://www.w3.org/1999/02/22-rdf-syntax-ns#"
+  soap              | "http://schemas.xmlsoap.org/soap/envelope/"
+  soap12            | "http://www.w3.org/2003/05/soap-envelope"
+}
+
+// These words are in many addresses, and say nothing about the vocabulary.
+const filler: List<Text> = [
+  "http", "https", "urn", "www", "com", "org", "net", "xsd", "schema", "schemas", "namespace",
+  "namespaces", "version",
+]
+
+const not_letters = ascii_set_where(c => c is not 'a'..='z')
+const min_letters = 3
+const max_letters = 12
+
+// Returns each namespace's prefix. Where several want the same word, the address that sorts first
+// gets it, and the others add 2, 3 and so on.
+pub fn choose(namespaces: [Text]) -> Map<Text, Text> {
+  // Every namespace gets a prefix, and no two get the same one.
+  claim every namespace in namespaces { result.has(namespace) }
+  claim every a, first in result {
+    every b, second in result { a == b or first != second }
+  }
+
+  var chosen = Map<Text, Text>(), taken = Set<Text>(), last_numbers = Map<Text, Int>()
+  for namespace in namespaces.sorted() {
+    invariant every _, given in chosen { taken.has(given) }
+
+    word = word_for(namespace)
+    edit number = last_numbers.get_or_insert(word, 1)
+    var prefix = word
+    while taken.has(prefix) {
+      number += 1
+      prefix = "{word}{number}"
+    }
+
+    taken.add(prefix)
+    chosen[namespace] = prefix
+  }
+
+  chosen
+}
+
+fn word_for(namespace: Str) -> Text {
+  if Customary.all.first_where(each => each.namespace == namespace) is some(customary) {
+    return customary.name
+  }
+
+  address = namespace.lower_ascii()
+  words = address.split_in(not_letters).map(word => word.first_bytes(max_letters))
+  words.last_where(word => is_usable(word)) else "ns"
+}
+
+// XML reserves all that starts with "xml", and a customary prefix is kept for its own namespace.
+fn is_usable(word: Str) -> Bool {
+  word.size >= min_letters
+    and word.is_ascii()
+    and not filler.has(word)
+    and not word.starts_with("xml")
+    and Customary.from_name(word) is none
+}

@@ -1,0 +1,32 @@
+test "a prefix is customary, or else the last telling word of the address" {
+  (namespace, prefix) = each(
+    ("http://www.w3.org/2001/XMLSchema-instance", "xsi"),
+    ("http://www.w3.org/XML/1998/namespace", "xml"),
+    ("http://www.w3.org/2000/svg", "svg"),
+    ("http://example.com/Orders/v2", "orders"),
+    ("urn:acme:invoice:1.0", "invoice"),
+    ("https://www.example.org/", "example"),
+    ("http://example.com/schemas/stock.xsd", "stock"),
+    ("urn:CommonBasicComponents-2", "commonbasicc"),
+    ("urn:acme:xmlns", "acme"),
+    ("urn:acme:xsi", "acme"),
+    ("urn:acme:größe", "acme"),
+    ("urn:x:1", "ns"),
+  )
+  expect choose([namespace]).get(namespace) == prefix
+}
+
+test "namespaces that want the same word are numbered in order of address" {
+  expect choose(["urn:shop:3", "urn:shop:1", "urn:stock", "urn:shop:2"]).into_list() == [
+    ("urn:shop:1", "shop"),
+    ("urn:shop:2", "shop2"),
+    ("urn:shop:3", "shop3"),
+    ("urn:stock", "stock"),
+  ]
+}
+
+test "any address gets a prefix that may be declared" (namespace: Text) {
+  prefix = choose([namespace])[namespace]
+  expect names.is_local_name(prefix)
+  expect prefix.starts_with("xml") == (namespace == names.xml_namespace)
+}
