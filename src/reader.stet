@@ -46,6 +46,7 @@ fn Reader.add(edit self, take token: Token, offset: Size) {
     :text(text) => :text(text)
     :comment(comment) => :comment(comment)
     :instruction(target, content) => :instruction(target, content)
+    :doctype => return
   }
 
   @document.nodes.push(node)

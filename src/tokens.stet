@@ -13,6 +13,7 @@ pub type Token =
   | text(Text)  // This is all the text between two other tokens, and is never empty.
   | comment(Str)
   | instruction(target: Str, content: Str)
+  | doctype
 
 const spaces = ascii_set(" \t\n")
 const ends_name = ascii_set(" \t\n<>/=?\"'[")
@@ -22,12 +23,80 @@ const ends_value = ascii_set("<&\t\n\"'")
 // Passes each token to `handle`, with its offset. The source's lines must end with LF alone.
 pub fn each_token<E>(source: Str, handle: fn(take Token, Size) fails E) {
   var input = scan.new(source)
+  _ = read_declaration(edit input)
   read_outside_root(edit input, handle)
+  if input.rest.starts_with("<!DOCTYPE") {
+    offset = input.offset()
+    read_doctype(edit input)
+    handle(:doctype, offset)
+    read_outside_root(edit input, handle)
+  }
+
   read_root(edit input, handle)
   read_outside_root(edit input, handle)
   if not input.is_at_end() {
     fail input.error("expected nothing more after the root element")
   }
+}
+
+// Reads the XML declaration, if one comes next, and returns the encoding that it names, if any.
+pub fn read_declaration(edit input: scan.Scanner) -> Str? {
+  start = input.offset()
+  if input.rest.cut_in(spaces).0 != "<?xml" { return none }
+
+  expect_text(edit input, "<?xml")
+  version =
+    read_setting(edit input, "version") else fail input.error_at(start, "expected a version")
+  encoding = read_setting(edit input, "encoding")
+  standalone = read_setting(edit input, "standalone")
+  input.skip_while(spaces)
+  expect_text(edit input, "?>")
+
+  // XML 1.0 says to read any 1.x as if it were 1.0.
+  if version.strip_prefix("1.")?.parse_digits(10) is none {
+    fail input.error_at(start, "XML version {version} isn't supported")
+  }
+
+  if standalone is some(answer) and answer != "yes" and answer != "no" {
+    fail input.error_at(start, "standalone must be yes or no")
+  }
+
+  encoding
+}
+
+fn read_setting(edit input: scan.Scanner, name: Str) -> Str? {
+  from input
+
+  var ahead = input
+  if not (eat_spaces(edit ahead) and ahead.eat(name)) { return none }
+  input = ahead
+  read_equals_sign(edit input)
+  read_literal(edit input)
+}
+
+fn read_doctype(edit input: scan.Scanner) {
+  expect_text(edit input, "<!DOCTYPE")
+  expect_spaces(edit input)
+  _ = read_name(edit input)
+  input.skip_while(spaces)
+  address_count = if input.eat("PUBLIC") { 2 } else if input.eat("SYSTEM") { 1 } else { 0 }
+  for _ in 0..address_count {
+    expect_spaces(edit input)
+    _ = read_literal(edit input)
+  }
+
+  // Entities and default attributes change what a document says, so they can't just be skipped.
+  input.skip_while(spaces)
+  if input.eat("[") {
+    input.skip_while(spaces)
+    if not input.eat("]") {
+      fail input.error("declarations inside a DOCTYPE aren't supported")
+    }
+
+    input.skip_while(spaces)
+  }
+
+  expect_text(edit input, ">")
 }
 
 fn read_outside_root<E>(edit input: scan.Scanner, handle: fn(take Token, Size) fails E) {
@@ -191,6 +260,18 @@ fn read_between(edit input: scan.Scanner, opening: Str, closing: Str) -> Str {
   inside
 }
 
+// Reads quoted text in which references mean nothing.
+fn read_literal(edit input: scan.Scanner) -> Str {
+  start = input.offset()
+  quote = read_quote(edit input)
+  literal = input.eat_until_text(quote)
+  if not input.eat(quote) {
+    fail input.error_at(start, "this value has no closing {quote}")
+  }
+
+  literal
+}
+
 fn read_quote(edit input: scan.Scanner) -> Str {
   if input.eat("\"") { return "\"" }
   if input.eat("'") { return "'" }
@@ -204,6 +285,10 @@ fn read_equals_sign(edit input: scan.Scanner) {
 }
 
 fn eat_spaces(edit input: scan.Scanner) -> Bool { not input.eat_while(spaces).is_empty() }
+
+fn expect_spaces(edit input: scan.Scanner) {
+  if not eat_spaces(edit input) { fail input.error("expected a space") }
+}
 
 fn expect_text(edit input: scan.Scanner, text: Str) {
   if not input.eat(text) { fail input.error("expected {text}") }

@@ -16,6 +16,7 @@ fn describe(token: Token) -> Text {
     :text(text) => "'{text}'"
     :comment(comment) => "!{comment}"
     :instruction(target, content) => "?{target}({content})"
+    :doctype => "DOCTYPE"
   }
 }
 
@@ -58,4 +59,30 @@ test "each mistake is reported with its place" {
     ("<r><?XML a?></r>", "1:4: <?XML is reserved for a declaration at the very start"),
   )
   expect outline(source) == message
+}
+
+test "the XML declaration is read, and gives no token" {
+  declaration =
+    each(`<?xml version="1.0"?>`, "<?xml\nversion = '1.1' encoding='x' standalone='no' ?>")
+  expect outline(declaration + "<r/>") == "r|/"
+  expect outline("<?xml-stylesheet a?><r/>") == "?xml-stylesheet(a)|r|/"
+}
+
+test "a DOCTYPE may point to a DTD" {
+  doctype = each("<!DOCTYPE r>", "<!DOCTYPE r SYSTEM 'a>b'>", `<!DOCTYPE p:r PUBLIC "a" "b" [ ] >`)
+  expect outline("<!--a-->{doctype}<!--b--><r/>") == "!a|DOCTYPE|!b|r|/"
+}
+
+test "each mistake before the root is reported with its place" {
+  (prolog, message) = each(
+    ("<?xml encoding='UTF-8'?>", "1:1: expected a version"),
+    ("<?xml version='2.0'?>", "1:1: XML version 2.0 isn't supported"),
+    ("<?xml version='1.0' standalone='maybe'?>", "1:1: standalone must be yes or no"),
+    ("<?xml version='1.0'encoding='UTF-8'?>", "1:20: expected ?>"),
+    (" <?xml version='1.0'?>", "1:2: <?xml is reserved for a declaration at the very start"),
+    ("<!DOCTYPE r PUBLIC 'a'>", "1:23: expected a space"),
+    ("<!DOCTYPE r SYSTEM 'a>", "1:20: this value has no closing '"),
+    ("<!DOCTYPE r [<!ENTITY e 'x'>]>", "1:14: declarations inside a DOCTYPE aren't supported"),
+  )
+  expect outline(prolog + "<r/>") == message
 }
