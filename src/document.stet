@@ -2,7 +2,10 @@
 // escapes or order of attributes. Printing and comparing both start from here.
 import ./names { Name }
 
-pub data Attribute { name: Name, value: Text }
+pub data Attribute { name: Name, value: Value }
+
+// An attribute that the user has marked holds a list of names, which most often has just one.
+pub type Value = text(Text) | names(List<Name>)
 
 // A document is a flat list of these, so that no code has to recurse as deep as the elements nest.
 pub type Node =

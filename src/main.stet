@@ -3,16 +3,23 @@ import cli
 import io
 import system
 import ./encoding
+import ./marks { Mark }
 import ./reader { Document }
 import ./tidy
 
 // Rewrites XML into one stable form, whatever its prefixes, attribute order and escapes.
-data Options { command: Command }
+data Options {
+  // treat this attribute's value as names, as in xsi:type, ref, {urn:shop}kind or xs:element@type
+  names: List<Text>,
+  command: Command,
+}
 
 type Command =
   | tidy(file: cli.FileOrDash?)  // print the stable form of a file, or of standard input
 
-Options is cli.Cli { command as "COMMAND" }
+Options is cli.Cli {
+  names as "-n --names [ELEMENT@]ATTRIBUTE", command as "COMMAND"
+}
 
 data Trouble { message: Text }
 
@@ -26,19 +33,25 @@ fn main() -> u8 {
 }
 
 fn run(options: Options) -> u8 {
+  marks = options.names.map(text => parse_mark(text))
   match options.command {
-    :tidy(file) => print(tidy.tidy(load(file).nodes))
+    :tidy(file) => print(tidy.tidy(load(file, marks).nodes, marks))
   }
 
   0
 }
 
-fn load(file: cli.FileOrDash?) -> Document {
+fn parse_mark(text: Str) -> Mark {
+  Mark.parse(text)
+    else fail Trouble { message: "--names {text}: write each name as local or \{namespace}local" }
+}
+
+fn load(file: cli.FileOrDash?, marks: [Mark]) -> Document {
   bytes = io.reader_or_stdin(file?.path()).read_all() catch e {
     fail Trouble { message: e.unquoted() }
   }
 
-  reader.read(encoding.decode(bytes)) catch e {
+  reader.read(encoding.decode(bytes), marks) catch e {
     fail Trouble { message: "{title(file)}:{e.line}:{e.column}: {e.message}" }
   }
 }

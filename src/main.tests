@@ -53,3 +53,15 @@ test "a reader that goes away ends the tool with 141" with scenarios {
     expect process.wait_for_exit(1m) == 141
   })
 }
+
+test "--names can be given more than once, before or after the command" with scenarios {
+  with_tool(() => {
+    input = `<a xmlns:p="urn:tax" x="p:rate" y="p:band"/>`
+    expect run_command("-n x tidy --names a@y", input: input) == CommandResult {
+      stdout: header + `<a xmlns:tax="urn:tax" x="tax:rate" y="tax:band"/>` + "\n",
+    }
+
+    expect run_command("tidy -n p:x", input: input)
+      == trouble(`--names p:x: write each name as local or {namespace}local`)
+  })
+}

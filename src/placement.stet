@@ -11,7 +11,11 @@ pub fn find_homes(nodes: [Node]) -> Map<Text, Size> {
     :start(name, attributes) = node else continue
     open.push(index)
     add_use(edit homes, name, open)
-    for attribute in attributes { add_use(edit homes, attribute.name, open) }
+    for attribute in attributes {
+      add_use(edit homes, attribute.name, open)
+      :names(listed) = attribute.value else continue
+      for each in listed { add_use(edit homes, each, open) }
+    }
   }
 
   homes

@@ -1,6 +1,7 @@
 // Reads a document, and resolves every name in it, as Namespaces in XML 1.0 says.
 import scan
-import ./document { Attribute, Node }
+import ./document { Attribute, Node, Value }
+import ./marks { Mark }
 import ./names { Name, Namespace, WrittenName }
 import ./scope { Declaration, Scope }
 import ./tokens { Token, WrittenAttribute }
@@ -13,14 +14,15 @@ pub type Document {
 data Mistake { offset: Size, message: Text }
 
 type Reader {
+  marks: List<Mark>,
   document: Document = Document {},
   scope: Scope,
   scope_sizes: List<Size> = [],  // This is the scope's size just outside each open element.
   no_namespace: Namespace,
 }
 
-pub fn read(source: Str) -> Document {
-  var reader = Reader()
+pub fn read(source: Str, marks: [Mark] = []) -> Document {
+  var reader = Reader(marks)
   tokens.each_token(
     source,
     (take token, offset) => reader.add(token, offset),
@@ -31,12 +33,12 @@ pub fn read(source: Str) -> Document {
   take reader.document
 }
 
-fn Reader.new() -> Reader {
+fn Reader.new(marks: [Mark]) -> Reader {
   no_namespace = Frozen.of("")
   var scope = Scope()
   scope.declare(Declaration { prefix: "", namespace: no_namespace })
   scope.declare(Declaration { prefix: "xml", namespace: Frozen.of(copy names.xml_namespace) })
-  Reader { scope, no_namespace }
+  Reader { marks, scope, no_namespace }
 }
 
 fn Reader.add(edit self, take token: Token, offset: Size) {
@@ -66,7 +68,9 @@ fn Reader.start_element(
   name = @resolve(tag, offset)
   var attributes = List<Attribute>()
   for attribute in take written {
-    if declared_prefix(attribute.name) is none { attributes.push(@resolve_attribute(attribute)) }
+    if declared_prefix(attribute.name) is none {
+      attributes.push(@resolve_attribute(name, attribute))
+    }
   }
 
   sorted = document.sort_attributes(attributes) catch repeated {
@@ -122,7 +126,7 @@ fn Reader.resolve(self, name: WrittenName, offset: Size) -> Name {
   Name { namespace, local: name.local }
 }
 
-fn Reader.resolve_attribute(self, take attribute: WrittenAttribute) -> Attribute {
+fn Reader.resolve_attribute(self, element: Name, take attribute: WrittenAttribute) -> Attribute {
   // The default namespace doesn't apply to an attribute's name.
   name = if attribute.name.prefix.is_empty() {
     Name { namespace: @no_namespace, local: attribute.name.local }
@@ -130,7 +134,26 @@ fn Reader.resolve_attribute(self, take attribute: WrittenAttribute) -> Attribute
     @resolve(attribute.name, attribute.offset)
   }
 
-  Attribute { name, value: take attribute.value }
+  is_marked = @marks.any(mark => mark.covers(element, name))
+  value: Value = if is_marked {
+    :names(@resolve_value(attribute))
+  } else {
+    :text(take attribute.value)
+  }
+
+  Attribute { name, value }
+}
+
+// As in XML Schema, a name in a value is in the default namespace if it has no prefix.
+fn Reader.resolve_value(self, attribute: WrittenAttribute) -> List<Name> {
+  attribute.value.words().map(word => {
+    name = WrittenName.parse(word) else {
+      message = "{attribute.name.spelling()} is marked as names, but {word} isn't one"
+      fail Mistake(attribute.offset, message)
+    }
+
+    @resolve(name, attribute.offset)
+  })
 }
 
 fn Mistake.new(offset: Size, message: Str) -> Mistake { Mistake { offset, message } }

@@ -1,14 +1,23 @@
 // Lists each element and its attributes by their resolved names, or else returns the mistake.
-fn resolved(source: Str) -> Text {
-  parsed = read(source) catch e { return "{e.line}:{e.column}: {e.message}" }
+fn resolved(source: Str, marks: [Mark] = []) -> Text {
+  parsed = read(source, marks) catch e { return "{e.line}:{e.column}: {e.message}" }
   var parts = List<Text>()
   for node in parsed.nodes {
     :start(name, attributes) = node else continue
     parts.push(name.expanded())
-    for attribute in attributes { parts.push("@{attribute.name.expanded()}={attribute.value}") }
+    for attribute in attributes {
+      parts.push("@{attribute.name.expanded()}={spelled(attribute.value)}")
+    }
   }
 
   parts.join(" ")
+}
+
+fn spelled(value: Value) -> Text {
+  match value {
+    :text(text) => text
+    :names(listed) => "[{listed.map(name => name.expanded()).join(",")}]"
+  }
 }
 
 test "a prefix means what its innermost declaration says" {
@@ -51,4 +60,18 @@ test "each misuse of namespaces is reported with its place" {
   expect resolved("<a {each("xmlns", "xmlns:p")}='{names.xml_namespace}'/>") == xml_mistake
   expect resolved(`<a xmlns:xmlns="1"/>`) == xmlns_mistake
   expect resolved("<a xmlns='{names.xmlns_namespace}'/>") == xmlns_mistake
+}
+
+test "a marked value's names are resolved where they stand" {
+  marks = [try Mark.parse("ref")]
+  expect resolved(`<a ref=" p:x&#10;y " xmlns:p="1" other="p:x"/>`, marks)
+    == `a @other=p:x @ref=[{1}x,y]`
+  expect resolved(`<a xmlns="1" ref="x"><b xmlns="" ref="x"/><c ref=""/></a>`, marks)
+    == `{1}a @ref=[{1}x] b @ref=[x] {1}c @ref=[]`
+}
+
+test "a marked value that isn't a list of declared names is refused" {
+  marks = [try Mark.parse("ref")]
+  expect resolved(`<a ref="p:x"/>`, marks) == "1:4: the prefix p of p:x isn't declared"
+  expect resolved(`<a ref="x a/b"/>`, marks) == "1:4: ref is marked as names, but a/b isn't one"
 }

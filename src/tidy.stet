@@ -1,27 +1,28 @@
 // The only way from a document to the output.
 import ./document { Node }
 import ./encoding
+import ./marks { Mark }
 import ./reader
 import ./writer
 
 // A change of meaning would be easy to miss and costly, so the output is read back before it's
 // returned.
-pub fn tidy(nodes: [Node]) -> List<u8> {
-  claim says(result, nodes)
+pub fn tidy(nodes: [Node], marks: [Mark]) -> List<u8> {
+  claim says(result, nodes, marks)
 
   output = writer.write(nodes)
-  if not says(output, nodes) { panic("the tidy form doesn't say what the document does") }
+  if not says(output, nodes, marks) { panic("the tidy form doesn't say what the document does") }
   output
 }
 
 // Returns whether the bytes are a well-formed document with just these nodes.
-fn says(bytes: [u8], nodes: [Node]) -> Bool {
-  parsed = reader.read(encoding.decode(bytes)) catch _ { return false }
+fn says(bytes: [u8], nodes: [Node], marks: [Mark]) -> Bool {
+  parsed = reader.read(encoding.decode(bytes), marks) catch _ { return false }
   parsed.nodes == nodes
 }
 
 test "the check rejects a changed name, a changed value and a broken document" {
   nodes = reader.read(`<a xmlns="1" x="2"/>`).nodes
-  expect says(`<p:a xmlns:p="1" x="2"/>`, nodes)
-  expect not says(each(`<a x="2"/>`, `<a xmlns="1" x="3"/>`, `<p:a x="2"/>`, ""), nodes)
+  expect says(`<p:a xmlns:p="1" x="2"/>`, nodes, [])
+  expect not says(each(`<a x="2"/>`, `<a xmlns="1" x="3"/>`, `<p:a x="2"/>`, ""), nodes, [])
 }

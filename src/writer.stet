@@ -82,7 +82,14 @@ fn Writer.add_attribute(edit self, attribute: Attribute) {
   @out.push(' ')
   @add_name(attribute.name)
   @out.extend("=\"")
-  escapes.write(edit @out, attribute.value, :attribute)
+  match attribute.value {
+    :text(text) => escapes.write(edit @out, text, :attribute)
+    :names(listed) => for index, name in listed {
+      if index > 0 { @out.push(' ') }
+      @add_name(name)
+    }
+  }
+
   @out.push('"')
 }
 

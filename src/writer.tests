@@ -1,8 +1,9 @@
+import ./marks { Mark }
 import ./reader
 
 // Returns the tidy form, without its first line and its last line break.
-fn tidy(source: Str) -> Text {
-  written = write(reader.read(source).nodes).into_text() else panic("the output is UTF-8")
+fn tidy(source: Str, marks: [Mark] = []) -> Text {
+  written = write(reader.read(source, marks).nodes).into_text() else panic("the output is UTF-8")
   written.trim_prefix(`<?xml version="1.0" encoding="UTF-8"?>` + "\n").trim_suffix("\n")
 }
 
@@ -44,4 +45,11 @@ test "text, values and addresses are escaped" {
 test "white space, comments and instructions are kept, each on its own line outside the root" {
   expect tidy("\n<!--a--><?b ?>\n\n<r>\n <!-- <c> --> <?d  e?></r> <!--f-->")
     == "<!--a-->\n<?b?>\n<r>\n <!-- <c> --> <?d e?></r>\n<!--f-->"
+}
+
+test "a marked value's names are rewritten, and count as uses" {
+  marks = [try Mark.parse("ref")]
+  expect tidy(`<a xmlns:p="urn:tax"><b ref=" p:x  y"/></a>`, marks)
+    == `<a><b xmlns:tax="urn:tax" ref="tax:x y"/></a>`
+  expect tidy(`<a xmlns="urn:tax" ref="x"/>`, marks) == `<tax:a xmlns:tax="urn:tax" ref="tax:x"/>`
 }
