@@ -2,9 +2,9 @@
 import cli
 import io
 import system
-import ./encoding
+import ./input { Input }
 import ./marks { Mark }
-import ./reader { Document }
+import ./report
 import ./tidy
 
 // Rewrites XML into one stable form, whatever its prefixes, attribute order and escapes.
@@ -16,6 +16,7 @@ data Options {
 
 type Command =
   | tidy(file: cli.FileOrDash?)  // print the stable form of a file, or of standard input
+  | diff(left: cli.FileOrDash, right: cli.FileOrDash)  // report the first real difference
 
 Options is cli.Cli {
   names as "-n --names [ELEMENT@]ATTRIBUTE", command as "COMMAND"
@@ -23,6 +24,8 @@ Options is cli.Cli {
 
 data Trouble { message: Text }
 
+// These are the same as diff(1)'s.
+const exit_different: u8 = 1
 const exit_trouble: u8 = 2
 
 fn main() -> u8 {
@@ -35,7 +38,17 @@ fn main() -> u8 {
 fn run(options: Options) -> u8 {
   marks = options.names.map(text => parse_mark(text))
   match options.command {
-    :tidy(file) => print(tidy.tidy(load(file, marks).nodes, marks))
+    :tidy(file) => print(tidy.tidy(load(file, marks).document.nodes, marks))
+    :diff(left, right) => {
+      if left.file() is none and right.file() is none {
+        fail Trouble { message: "only one of the files can be standard input" }
+      }
+
+      if report.first_difference(load(left, marks), load(right, marks)) is some(difference) {
+        print(difference)
+        return exit_different
+      }
+    }
   }
 
   0
@@ -46,12 +59,12 @@ fn parse_mark(text: Str) -> Mark {
     else fail Trouble { message: "--names {text}: write each name as local or \{namespace}local" }
 }
 
-fn load(file: cli.FileOrDash?, marks: [Mark]) -> Document {
+fn load(file: cli.FileOrDash?, marks: [Mark]) -> Input {
   bytes = io.reader_or_stdin(file?.path()).read_all() catch e {
     fail Trouble { message: e.unquoted() }
   }
 
-  reader.read(encoding.decode(bytes), marks) catch e {
+  Input(title(file), bytes, marks) catch e {
     fail Trouble { message: "{title(file)}:{e.line}:{e.column}: {e.message}" }
   }
 }

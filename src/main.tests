@@ -65,3 +65,26 @@ test "--names can be given more than once, before or after the command" with sce
       == trouble(`--names p:x: write each name as local or {namespace}local`)
   })
 }
+
+test "diff is silent for the same document, and exits with 1 for another" with scenarios {
+  with_tool(() => {
+    expect run_command("diff order.xml -", input: tidy_order) == CommandResult {}
+    report = """
+      /order/item: the attribute \{urn:tax}rate differs
+        standard input:4:3: "21"
+        order.xml:3:3: "20"
+
+      """
+    expect run_command("diff - order.xml", input: tidy_order.replace("20", "21"))
+      == CommandResult { exit_code: 1, stdout: report }
+  })
+}
+
+test "diff gives no verdict unless both documents can be read" with scenarios {
+  with_tool(() => {
+    expect run_command("diff order.xml broken.xml")
+      == trouble("broken.xml:2:3: the prefix p of p:b isn't declared")
+    expect run_command("diff - -", input: order)
+      == trouble("only one of the files can be standard input")
+  })
+}

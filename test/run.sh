@@ -31,3 +31,8 @@ expect_text err 'no such file or folder'
 
 expect_exit 0 "$PROGRAM" --help
 expect_text out usage
+
+echo '<p:a xmlns:p="urn:shop" x="1" y="3"/>' > b.xml
+expect_exit 0 "$PROGRAM" diff a.xml expected
+expect_exit 1 "$PROGRAM" diff a.xml b.xml
+expect_text out '/a: the attribute y differs'

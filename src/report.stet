@@ -1,0 +1,76 @@
+// Words the first difference between two documents.
+import ./compare
+import ./document { Node, Value }
+import ./input { Input }
+import ./names { Name }
+import ./quoting
+
+// Where the difference is, what it's in, and what each side has there.
+data Difference { path: Text, subject: Text, left: Text, right: Text }
+
+pub fn first_difference(left: Input, right: Input) -> Text? {
+  // There's a report exactly when the documents say different things.
+  claim (result is none) == (left.document.nodes == right.document.nodes)
+
+  at = try compare.first_mismatch(left.document.nodes, right.document.nodes)
+  difference = describe(left.document.nodes, right.document.nodes, at)
+  """
+    {difference.path}: {difference.subject} differs
+      {left.place_of_node(at)}: {difference.left}
+      {right.place_of_node(at)}: {difference.right}
+
+    """
+}
+
+fn describe(left: [Node], right: [Node], at: Size) -> Difference {
+  if left.get(at) is some(:start(left_name, left_attributes))
+      and right.get(at) is some(:start(right_name, right_attributes))
+      and left_name == right_name {
+    attribute = compare.first_attribute_difference(left_attributes, right_attributes)
+      else panic("starts with the same name can only differ in their attributes")
+    return Difference {
+      path: compare.path_after(left[..at + 1]),
+      subject: "the attribute {show_name(attribute.name)}",
+      left: show_value(attribute.left, attribute.right),
+      right: show_value(attribute.right, attribute.left),
+    }
+  }
+
+  Difference {
+    path: compare.path_after(left[..at]),
+    subject: "the content",
+    left: show_node(left.get(at), right.get(at)),
+    right: show_node(right.get(at), left.get(at)),
+  }
+}
+
+fn show_value(value: Value?, other: Value?) -> Text {
+  match value {
+    none => "no such attribute"
+    some(:text(text)) =>
+      quoting.excerpt(text, if other is some(:text(other_text)) { other_text } else { "" })
+    some(:names([])) => "no names"
+    some(:names(listed)) => listed.map(name => show_name(name)).join(" ")
+  }
+}
+
+fn show_node(node: read Node?, other: read Node?) -> Text {
+  excerpt = quoting.excerpt(text_of(node), text_of(other))
+  match node {
+    none => "the end of the document"
+    some(:start(name, _)) => "element {show_name(name)}"
+    some(:end) => "the end of the element"
+    some(:text(_)) => "text {excerpt}"
+    some(:comment(_)) => "comment {excerpt}"
+    some(:instruction(target, _)) => "instruction {quoting.visible(target)} {excerpt}"
+  }
+}
+
+fn text_of(node: read Node?) -> Str {
+  match node {
+    some(:text(text) | :comment(text) | :instruction(_, text)) => text
+    some(:start(_, _) | :end) | none => ""
+  }
+}
+
+fn show_name(name: Name) -> Text { quoting.visible(name.expanded()) }

@@ -1,0 +1,38 @@
+import ./marks { Mark }
+
+// Compares two documents in which `ref` is marked. Returns the report's lines, joined by bars.
+fn compared(left: Str, right: Str) -> Text {
+  marks = [Mark { element: none, attribute: Name("", "ref") }]
+  report = first_difference(Input("L", left, marks), Input("R", right, marks)) else return "same"
+  report.lines().map(line => line.trim()).join(" | ")
+}
+
+test "prefixes, attribute order and escapes aren't differences" {
+  expect compared(
+    `<a xmlns="1" x="&lt;" ref="t">&amp;</a>`,
+    `<p:a ref="q:t" x='&#60;' xmlns:p="1" xmlns:q="1"><![CDATA[&]]></p:a>`,
+  ) == "same"
+}
+
+test "the same prefix for another namespace is a difference" {
+  expect compared(`<p:a xmlns:p="1"/>`, `<p:a xmlns:p="2"/>`)
+    == `/: the content differs | L:1:1: element {1}a | R:1:1: element {2}a`
+  expect compared(`<a ref="p:t" xmlns:p="1"/>`, `<a ref="p:t" xmlns:p="2"/>`)
+    == `/a: the attribute ref differs | L:1:1: {1}t | R:1:1: {2}t`
+}
+
+test "only the first difference is reported" {
+  expect compared("<a><b/><b x='1'/>c</a>", "<a><b/><b\nx='2'/>d</a>")
+    == `/a/b[2]: the attribute x differs | L:1:8: "1" | R:1:8: "2"`
+}
+
+test "each side is described by what it has there" {
+  expect compared(`<a ref=""/>`, "<a/>")
+    == "/a: the attribute ref differs | L:1:1: no names | R:1:1: no such attribute"
+  expect compared("<a>\n</a>", "\n<a/>")
+    == `/a: the content differs | L:1:4: text "\n" | R:2:3: the end of the element`
+  expect compared("<a><!--b--></a>", "<a><?c d?></a>")
+    == `/a: the content differs | L:1:4: comment "b" | R:1:4: instruction c "d"`
+  expect compared("<a/>", "<a/><!--b-->")
+    == `/: the content differs | L:1:5: the end of the document | R:1:5: comment "b"`
+}
