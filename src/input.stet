@@ -14,6 +14,10 @@ pub fn Input.new(title: Str, bytes: [u8], marks: [Mark]) -> Input {
 
 // Returns where a node starts, as in a.xml:3:5. An index past the last node is the file's end.
 pub fn Input.place_of_node(self, index: Size) -> Text {
-  position = scan.position(@source, @document.offsets.get(index) else @source.size)
+  @place(@document.offsets.get(index) else @source.size)
+}
+
+pub fn Input.place(self, offset: Size) -> Text {
+  position = scan.position(@source, offset)
   "{@title}:{position.line}:{position.column}"
 }

@@ -31,7 +31,8 @@ const exit_trouble: u8 = 2
 fn main() -> u8 {
   options = cli.read<Options>("xmltidy") catch e { return cli.report(e) }
   run(options) catch trouble {
-    io.report(exit_trouble, "xmltidy: {system.unquoted_line(trouble.message)}")
+    complain(trouble.message)
+    exit_trouble
   }
 }
 
@@ -64,9 +65,15 @@ fn load(file: cli.FileOrDash?, marks: [Mark]) -> Input {
     fail Trouble { message: e.unquoted() }
   }
 
-  Input(title(file), bytes, marks) catch e {
+  loaded = Input(title(file), bytes, marks) catch e {
     fail Trouble { message: "{title(file)}:{e.line}:{e.column}: {e.message}" }
   }
+
+  for warning in loaded.document.warnings.found {
+    complain("{loaded.place(warning.offset)}: warning: {warning.message}")
+  }
+
+  loaded
 }
 
 fn title(file: cli.FileOrDash?) -> Text {
@@ -78,3 +85,5 @@ fn print(bytes: [u8]) {
     fail Trouble { message: "the output is incomplete: {e.unquoted()}" }
   }
 }
+
+fn complain(message: Str) { Log.line("xmltidy: {system.unquoted_line(message)}") }

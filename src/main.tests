@@ -88,3 +88,15 @@ test "diff gives no verdict unless both documents can be read" with scenarios {
       == trouble("only one of the files can be standard input")
   })
 }
+
+test "warnings go to standard error, and don't stop the command" with scenarios {
+  with_tool(() => {
+    warnings = """
+      xmltidy: standard input:1:1: warning: the DOCTYPE is dropped, and no DTD is read
+      xmltidy: standard input:2:4: warning: x seems to hold a name, which isn't rewritten without --names x
+
+      """
+    expect run_command("tidy", input: "<!DOCTYPE a SYSTEM 'a.dtd'>\n<a x='p:b' xmlns:p='1'/>")
+      == CommandResult { stdout: header + "<a x=\"p:b\"/>\n", stderr: warnings }
+  })
+}

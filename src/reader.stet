@@ -1,14 +1,16 @@
 // Reads a document, and resolves every name in it, as Namespaces in XML 1.0 says.
 import scan
-import ./document { Attribute, Node, Value }
+import ./document { Attribute, Node }
 import ./marks { Mark }
 import ./names { Name, Namespace, WrittenName }
 import ./scope { Declaration, Scope }
 import ./tokens { Token, WrittenAttribute }
+import ./warnings { Warnings }
 
 pub type Document {
   pub readonly nodes: List<Node> = [],
   pub readonly offsets: List<Size> = [],  // This is where each node starts in the source.
+  pub readonly warnings: Warnings = Warnings(),
 }
 
 data Mistake { offset: Size, message: Text }
@@ -45,10 +47,13 @@ fn Reader.add(edit self, take token: Token, offset: Size) {
   node: Node = match take token {
     :start(name, attributes) => @start_element(name, attributes, offset)
     :end => @end_element()
-    :text(text) => :text(text)
+    :text(text) => {
+      @document.warnings.check_text(text, @scope, offset)
+      :text(text)
+    }
     :comment(comment) => :comment(comment)
     :instruction(target, content) => :instruction(target, content)
-    :doctype => return
+    :doctype => return @document.warnings.note_doctype(offset)
   }
 
   @document.nodes.push(node)
@@ -126,7 +131,11 @@ fn Reader.resolve(self, name: WrittenName, offset: Size) -> Name {
   Name { namespace, local: name.local }
 }
 
-fn Reader.resolve_attribute(self, element: Name, take attribute: WrittenAttribute) -> Attribute {
+fn Reader.resolve_attribute(
+  edit self,
+  element: Name,
+  take attribute: WrittenAttribute,
+) -> Attribute {
   // The default namespace doesn't apply to an attribute's name.
   name = if attribute.name.prefix.is_empty() {
     Name { namespace: @no_namespace, local: attribute.name.local }
@@ -134,14 +143,12 @@ fn Reader.resolve_attribute(self, element: Name, take attribute: WrittenAttribut
     @resolve(attribute.name, attribute.offset)
   }
 
-  is_marked = @marks.any(mark => mark.covers(element, name))
-  value: Value = if is_marked {
-    :names(@resolve_value(attribute))
-  } else {
-    :text(take attribute.value)
+  if @marks.any(mark => mark.covers(element, name)) {
+    return Attribute { name, value: :names(@resolve_value(attribute)) }
   }
 
-  Attribute { name, value }
+  @document.warnings.check_unmarked(name, attribute.value, @scope, attribute.offset)
+  Attribute { name, value: :text(take attribute.value) }
 }
 
 // As in XML Schema, a name in a value is in the default namespace if it has no prefix.

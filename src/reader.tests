@@ -13,7 +13,7 @@ fn resolved(source: Str, marks: [Mark] = []) -> Text {
   parts.join(" ")
 }
 
-fn spelled(value: Value) -> Text {
+fn spelled(value: document.Value) -> Text {
   match value {
     :text(text) => text
     :names(listed) => "[{listed.map(name => name.expanded()).join(",")}]"

@@ -1,0 +1,31 @@
+import ./marks { Mark }
+import ./reader
+
+// Returns the warnings for this content, where p and xsi are declared and `marked` is marked.
+fn warnings_for(content: Str) -> Text {
+  source = "<r xmlns:p='1' xmlns:i='{Customary.xsi.namespace}'>{content}</r>"
+  marks = [Mark { element: none, attribute: Name("", "marked") }]
+  reader.read(source, marks).warnings.found.map(warning => warning.message).join(" | ")
+}
+
+test "an unmarked value that holds a prefixed name gets one warning, which says what to mark" {
+  expect warnings_for(`<a p:x="p:b"/><a p:x="p:c"/>`)
+    == `{1}x seems to hold a name, which isn't rewritten without --names {1}x`
+}
+
+test "an unmarked xsi:type gets a warning even with no prefix" {
+  expect warnings_for(`<a xmlns="2" i:type="b"/>`)
+    == "xsi:type seems to hold a name, which isn't rewritten without --names xsi:type"
+}
+
+test "a prefix in an expression or in text gets a warning" {
+  expect warnings_for("<a x='{each("/b/p:c", "child::p:*", "1-p:c")}'/>")
+    == "x seems to use a prefix, and only a list of names can be rewritten"
+  expect warnings_for("<a>p:b</a><a>p:c</a>")
+    == "this text seems to use the prefix p, and text isn't rewritten"
+}
+
+test "other colons, and marked values, get none" {
+  value = each("q:b", "xml:b", "http://p", "top:b", "p: b", "p:", ":b", "12:30")
+  expect warnings_for("<a x='{value}' marked='p:b'>{value}</a>") == ""
+}
