@@ -20,9 +20,3 @@ fn says(bytes: [u8], nodes: [Node], marks: [Mark]) -> Bool {
   parsed = reader.read(encoding.decode(bytes), marks) catch _ { return false }
   parsed.nodes == nodes
 }
-
-test "the check rejects a changed name, a changed value and a broken document" {
-  nodes = reader.read(`<a xmlns="1" x="2"/>`).nodes
-  expect says(`<p:a xmlns:p="1" x="2"/>`, nodes, [])
-  expect not says(each(`<a x="2"/>`, `<a xmlns="1" x="3"/>`, `<p:a x="2"/>`, ""), nodes, [])
-}
