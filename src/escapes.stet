@@ -51,7 +51,11 @@ fn numbered_char(number: Str) -> Char? {
 // Appends the text, with the escapes that Canonical XML uses. Tabs and line breaks are escaped
 // wherever a reader would otherwise turn them into something else.
 pub fn write(edit out: List<u8>, text: [u8], place: Place) {
-  for byte in text {
+  claim out == old out + escaped(text, place)
+
+  for at, byte in text {
+    invariant out == old out + escaped(text[..at], place)
+
     match byte {
       '&' => out.extend("&amp;")
       '<' => out.extend("&lt;")
@@ -62,5 +66,71 @@ pub fn write(edit out: List<u8>, text: [u8], place: Place) {
       '\n' if place == :attribute => out.extend("&#xA;")
       else => out.push(byte)
     }
+  }
+}
+
+pub spec fn escaped(text: [u8], place: Place) -> [u8] {
+  last = text.last() else return []
+  escaped(text[..text.size - 1], place) + escaped_byte(last, place)
+}
+
+spec fn escaped_byte(byte: u8, place: Place) -> [u8] {
+  match byte {
+    '&' => "&amp;".bytes
+    '<' => "&lt;".bytes
+    '\r' => "&#xD;".bytes
+    '>' if place == :content => "&gt;".bytes
+    '"' if place == :attribute => "&quot;".bytes
+    '\t' if place == :attribute => "&#x9;".bytes
+    '\n' if place == :attribute => "&#xA;".bytes
+    else => [byte]
+  }
+}
+
+// What XML says that these bytes stand for. It's none if they hold another reference, or a
+// character that a reader could take for markup or change into something else.
+pub spec fn meaning(written: [u8], place: Place) -> [u8]? {
+  if written.size == 0 { return some([]) }
+  (byte, size) = try first_meaning(written, place)
+  [byte] + try meaning(written[size..], place)
+}
+
+// The first byte that's meant, and the size of its spelling.
+spec fn first_meaning(written: [u8], place: Place) -> (u8, Int)? {
+  claim if result is some((_, size)) { 0 < size <= written.size }
+
+  match written {
+    ['&', 'a', 'm', 'p', ';', ..] => (0x26, 5)
+    ['&', 'l', 't', ';', ..] => (0x3C, 4)
+    ['&', 'g', 't', ';', ..] => (0x3E, 4)
+    ['&', 'q', 'u', 'o', 't', ';', ..] => (0x22, 6)
+    ['&', '#', 'x', '9', ';', ..] => (0x9, 5)
+    ['&', '#', 'x', 'A', ';', ..] => (0xA, 5)
+    ['&', '#', 'x', 'D', ';', ..] => (0xD, 5)
+    [] | ['&' | '<' | '\r', ..] => none
+    ['>', ..] if place == :content => none  // It could end a ]]>.
+    ['"' | '\t' | '\n', ..] if place == :attribute => none
+    [byte, ..] => (byte, 1)
+  }
+}
+
+// Escaped text stands for just the text that it was made from, and can't break out of its place.
+pub proof fn escaping_keeps_the_text(text: [u8], place: Place) {
+  claim meaning(escaped(text, place), place) == text
+
+  keeps_the_text_before(text, [], [], place)
+}
+
+proof fn keeps_the_text_before(text: [u8], rest: [u8], meant: [u8], place: Place) {
+  require meaning(rest, place) == meant
+  claim meaning(escaped(text, place) + rest, place) == text + meant
+
+  if text.last() is some(last) {
+    keeps_the_text_before(
+      text[..text.size - 1],
+      escaped_byte(last, place) + rest,
+      [last] + meant,
+      place,
+    )
   }
 }
