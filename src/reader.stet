@@ -8,31 +8,43 @@ import ./tokens { Token, WrittenAttribute }
 import ./warnings { Warnings }
 
 pub type Document {
-  pub readonly nodes: List<Node> = [],
-  pub readonly offsets: List<Size> = [],  // This is where each node starts in the source.
-  pub readonly warnings: Warnings = Warnings(),
+  pub readonly nodes: List<Node>,
+  pub readonly offsets: List<Size>,  // This is where each node starts in the source.
+  pub readonly warnings: Warnings,
 }
 
 data Mistake { offset: Size, message: Text }
 
 type Reader {
   marks: List<Mark>,
-  document: Document = Document {},
+  warnings: Warnings = Warnings(),
   scope: Scope,
   scope_sizes: List<Size> = [],  // This is the scope's size just outside each open element.
   no_namespace: Namespace,
 }
 
 pub fn read(source: Str, marks: [Mark] = []) -> Document {
-  var reader = Reader(marks)
-  tokens.each_token(
-    source,
-    (take token, offset) => reader.add(token, offset),
-  ) catch Mistake(mistake) {
-    fail scan.new(source).error_at(mistake.offset, mistake.message)
-  }
+  var nodes = List<Node>(), offsets = List<Size>()
+  noticed = each_node(source, marks, (take node, offset) => {
+    nodes.push(node)
+    offsets.push(offset)
+  })
 
-  take reader.document
+  Document { nodes, offsets, warnings: noticed }
+}
+
+// Passes each node to `handle`, with its offset, and keeps none of them.
+pub fn each_node<E>(source: Str, marks: [Mark], handle: fn(take Node, Size) fails E) -> Warnings {
+  var reader = Reader(marks)
+  tokens.each_token(source, (take token, offset) => {
+    node = reader.node_for(token, offset) catch mistake {
+      fail scan.new(source).error_at(mistake.offset, mistake.message)
+    }
+
+    handle(node else return, offset)
+  })
+
+  take reader.warnings
 }
 
 fn Reader.new(marks: [Mark]) -> Reader {
@@ -43,21 +55,21 @@ fn Reader.new(marks: [Mark]) -> Reader {
   Reader { marks, scope, no_namespace }
 }
 
-fn Reader.add(edit self, take token: Token, offset: Size) {
-  node: Node = match take token {
+fn Reader.node_for(edit self, take token: Token, offset: Size) -> Node? {
+  match take token {
     :start(name, attributes) => @start_element(name, attributes, offset)
     :end => @end_element()
     :text(text) => {
-      @document.warnings.check_text(text, @scope, offset)
+      @warnings.check_text(text, @scope, offset)
       :text(text)
     }
     :comment(comment) => :comment(comment)
     :instruction(target, content) => :instruction(target, content)
-    :doctype => return @document.warnings.note_doctype(offset)
+    :doctype => {
+      @warnings.note_doctype(offset)
+      none
+    }
   }
-
-  @document.nodes.push(node)
-  @document.offsets.push(offset)
 }
 
 fn Reader.start_element(
@@ -147,7 +159,7 @@ fn Reader.resolve_attribute(
     return Attribute { name, value: :names(@resolve_value(attribute)) }
   }
 
-  @document.warnings.check_unmarked(name, attribute.value, @scope, attribute.offset)
+  @warnings.check_unmarked(name, attribute.value, @scope, attribute.offset)
   Attribute { name, value: :text(take attribute.value) }
 }
 

@@ -15,8 +15,16 @@ pub fn tidy(nodes: [Node], marks: [Mark]) -> List<u8> {
   output
 }
 
-// Returns whether the bytes are a well-formed document with just these nodes.
+// Returns whether the bytes are a well-formed document with just these nodes. It compares one node
+// at a time, since a second list of them would nearly double the memory that tidying takes.
 fn says(bytes: [u8], nodes: [Node], marks: [Mark]) -> Bool {
-  parsed = reader.read(encoding.decode(bytes), marks) catch _ { return false }
-  parsed.nodes == nodes
+  var count = 0, all_match = true
+  _ = reader.each_node(encoding.decode(bytes), marks, (node, _) => {
+    if nodes.get(count) != node { all_match = false }
+    count += 1
+  }) catch _ {
+    return false
+  }
+
+  all_match and count == nodes.size
 }

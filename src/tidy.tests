@@ -55,3 +55,8 @@ test "the check rejects a changed name, a changed value and a broken document" {
   expect says(`<p:a xmlns:p="1" x="2"/>`, nodes, [])
   expect not says(each(`<a x="2"/>`, `<a xmlns="1" x="3"/>`, `<p:a x="2"/>`, ""), nodes, [])
 }
+
+test "the check rejects an extra node and a missing one" {
+  expect not says("<a/><!---->", reader.read("<a/>").nodes, [])
+  expect not says("<a/>", reader.read("<a/><!---->").nodes, [])
+}
