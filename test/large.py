@@ -1,0 +1,49 @@
+#!/usr/bin/env python3
+"""Runs both commands on documents that are long, deep and wide."""
+import os
+import subprocess
+
+HEADER = '<?xml version="1.0" encoding="UTF-8"?>\n'
+
+
+def run(*arguments):
+    # Each run takes about a second. One that's quadratic in the input would take far longer.
+    done = subprocess.run([os.environ["PROGRAM"], *arguments], capture_output=True, timeout=60)
+    assert done.stderr == b"", done.stderr
+    return done.returncode, done.stdout.decode()
+
+
+def check(messy, tidy):
+    for name, text in [("messy", messy), ("tidy", tidy), ("longer", tidy + "<!--x-->")]:
+        with open(name, "w") as file:
+            file.write(text)
+    assert run("tidy", "messy") == (0, HEADER + tidy + "\n")
+    assert run("diff", "messy", "tidy") == (0, "")
+    code, report = run("diff", "messy", "longer")
+    assert code == 1 and report.endswith('comment "x"\n'), report
+
+
+items = range(300_000)
+check(
+    "<r>" + "".join(f"<e xmlns='urn:shop' y='&#60;' x='{i}'>Nuts</e>" for i in items) + "</r>",
+    '<r xmlns:shop="urn:shop">'
+    + "".join(f'<shop:e x="{i}" y="&lt;">Nuts</shop:e>' for i in items)
+    + "</r>",
+)
+
+depth = 1_000_000
+check(
+    '<a xmlns:p="urn:tax">' * depth + "<p:b/>" + "</a>" * depth,
+    "<a>" * depth + '<tax:b xmlns:tax="urn:tax"/>' + "</a>" * depth,
+)
+
+# All of these namespaces want the same prefix.
+numbers = range(1, 200_000)
+prefix = {n: "shop" if n == 1 else f"shop{n}" for n in numbers}
+check(
+    "<r" + "".join(f' p{n}:x="" xmlns:p{n}="urn:shop:{n:06}"' for n in reversed(numbers)) + "/>",
+    "<r"
+    + "".join(f' xmlns:{prefix[n]}="urn:shop:{n:06}"' for n in numbers)
+    + "".join(f' {prefix[n]}:x=""' for n in numbers)
+    + "/>",
+)
