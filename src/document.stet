@@ -25,6 +25,11 @@ pub fn sort_attributes(take attributes: List<Attribute>) -> List<Attribute> {
     every i in 1..result.size { result[i - 1].name < result[i].name }
   }
 
+  // They're only refused if a name is there twice.
+  claim if fails RepeatedAttribute { name } {
+    (old attributes).count(attribute => attribute.name == name) >= 2
+  }
+
   attributes.sort_with((a, b) => a.name < b.name)
   for i in 1..attributes.size {
     name = attributes[i].name
