@@ -24,3 +24,25 @@ SPEC.md is a short brief. These are the decisions that its owner is likeliest to
 5. Two files are called the same only if they say the same thing. Otherwise I'm shown the first
    place where they don't.
 6. A broken document is refused with the place of its mistake, and none of it is printed.
+
+## Other rules that a user would notice
+- A telling word is a run of three or more ASCII letters, in lower case and cut to twelve. Words
+  such as `http`, `com` and `schema`, customary prefixes, and words that start with `xml` don't
+  count. An address with none gets `ns`.
+- If several namespaces want the same prefix, the address that sorts first gets it, and the others
+  add 2, 3 and so on.
+- Addresses are compared character by character, so `http://a/` and `HTTP://a` are two namespaces.
+- Declarations come before attributes, in order of address. `xml` is never declared.
+- An empty element is written `<a/>`. Outside the root, white space is dropped, and each comment or
+  instruction gets its own line.
+- In a marked value, one space separates the names, and their order matters. A word that isn't a
+  name, or whose prefix isn't declared, is an error. A mark that matches nothing isn't.
+- A byte-order mark overrules the declared encoding. With neither, the file is UTF-8, unless it
+  starts with a `<` in UTF-16.
+- A document that says it's XML 1.1 is read as 1.0, as XML 1.0 directs.
+- `diff` reads both files to the end, so a broken one is an error even if they differ earlier.
+- `diff` gives the line and column where the tag or text starts, and quotes up to 60 characters
+  around the difference. Its path has local names, and `[2]` is the second sibling of that name.
+  If several attributes differ, it reports the first in sorted order.
+- Warnings go to standard error and don't change the exit code. Each file gets at most one for each
+  attribute name, and one for all of its text.
