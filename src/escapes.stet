@@ -53,9 +53,7 @@ fn numbered_char(number: Str) -> Char? {
 pub fn write(edit out: List<u8>, text: [u8], place: Place) {
   claim out == old out + escaped(text, place)
 
-  for at, byte in text {
-    invariant out == old out + escaped(text[..at], place)
-
+  for byte in text {
     match byte {
       '&' => out.extend("&amp;")
       '<' => out.extend("&lt;")
