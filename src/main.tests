@@ -46,6 +46,13 @@ test "a broken or missing document prints nothing but its mistake" with scenario
   })
 }
 
+test "a byte-order mark doesn't excuse a broken declaration" with scenarios {
+  with_tool(() => {
+    expect run_command("tidy", input: "\u{FEFF}" + `<?xml version="1.0" encoding="bogus !"?><a/>`)
+      == trouble(`standard input:1:1: "bogus !" isn't a valid name for an encoding`)
+  })
+}
+
 test "a reader that goes away ends the tool with 141" with scenarios {
   with_tool(() => {
     process = start_command("tidy order.xml")

@@ -20,6 +20,11 @@ const ends_name = ascii_set(" \t\n<>/=?\"'[")
 const ends_text = ascii_set("<&]")
 const ends_value = ascii_set("<&\t\n\"'")
 
+const in_encoding_name =
+  ascii_set_where(c => c is 'a'..='z' | 'A'..='Z' | '0'..='9' | '.' | '_' | '-')
+
+const public_id_signs = ascii_set(" \n-'()+,./:=?;!*#@$_%")
+
 // Passes each token to `handle`, with its offset. The source's lines must end with LF alone.
 pub fn each_token<E>(source: Str, handle: fn(take Token, Size) fails E) {
   var input = scan.new(source)
@@ -53,8 +58,14 @@ pub fn read_declaration(edit input: scan.Scanner) -> Str? {
   expect_text(edit input, "?>")
 
   // XML 1.0 says to read any 1.x as if it were 1.0.
-  if version.strip_prefix("1.")?.parse_digits(10) is none {
+  minor = version.strip_prefix("1.") else ""
+  if minor.is_empty() or not minor.bytes.all(byte => byte.is_digit()) {
     fail input.error_at(start, "XML version {version} isn't supported")
+  }
+
+  // The name is checked here, since nothing looks it up after a byte-order mark.
+  if encoding is some(name) and not is_encoding_name(name) {
+    fail input.error_at(start, "\"{name}\" isn't a valid name for an encoding")
   }
 
   if standalone is some(answer) and answer != "yes" and answer != "no" {
@@ -62,6 +73,10 @@ pub fn read_declaration(edit input: scan.Scanner) -> Str? {
   }
 
   encoding
+}
+
+fn is_encoding_name(name: Str) -> Bool {
+  name.get(0) is some(first) and first.is_letter() and name.skip(0, in_encoding_name) == name.size
 }
 
 fn read_setting(edit input: scan.Scanner, name: Str) -> Str? {
@@ -79,8 +94,13 @@ fn read_doctype(edit input: scan.Scanner) {
   expect_spaces(edit input)
   _ = read_name(edit input)
   input.skip_while(spaces)
-  address_count = if input.eat("PUBLIC") { 2 } else if input.eat("SYSTEM") { 1 } else { 0 }
-  for _ in 0..address_count {
+  is_public = input.eat("PUBLIC")
+  if is_public {
+    expect_spaces(edit input)
+    read_public_id(edit input)
+  }
+
+  if is_public or input.eat("SYSTEM") {
     expect_spaces(edit input)
     _ = read_literal(edit input)
   }
@@ -97,6 +117,15 @@ fn read_doctype(edit input: scan.Scanner) {
   }
 
   expect_text(edit input, ">")
+}
+
+fn read_public_id(edit input: scan.Scanner) {
+  after_quote = input.offset() + 1
+  for at, byte in read_literal(edit input).bytes {
+    if not (byte.is_letter() or byte.is_digit() or public_id_signs.has(byte)) {
+      fail input.error_at(after_quote + at, "a public identifier can't have this character")
+    }
+  }
 }
 
 fn read_outside_root<E>(edit input: scan.Scanner, handle: fn(take Token, Size) fails E) {

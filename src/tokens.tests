@@ -62,8 +62,11 @@ test "each mistake is reported with its place" {
 }
 
 test "the XML declaration is read, and gives no token" {
-  declaration =
-    each(`<?xml version="1.0"?>`, "<?xml\nversion = '1.1' encoding='x' standalone='no' ?>")
+  declaration = each(
+    `<?xml version="1.0"?>`,
+    "<?xml\nversion = '1.1' encoding='x' standalone='no' ?>",
+    "<?xml version='1.99999999999999999999' encoding='Az09._-'?>",
+  )
   expect outline(declaration + "<r/>") == "r|/"
   expect outline("<?xml-stylesheet a?><r/>") == "?xml-stylesheet(a)|r|/"
 }
@@ -73,14 +76,26 @@ test "a DOCTYPE may point to a DTD" {
   expect outline("<!--a-->{doctype}<!--b--><r/>") == "!a|DOCTYPE|!b|r|/"
 }
 
+test "a public identifier may have letters, digits and some signs" {
+  expect outline("<!DOCTYPE r PUBLIC \"azAZ09 \n-'()+,./:=?;!*#@$_%\" '\{é}'><r/>") == "DOCTYPE|r|/"
+}
+
 test "each mistake before the root is reported with its place" {
   (prolog, message) = each(
     ("<?xml encoding='UTF-8'?>", "1:1: expected a version"),
     ("<?xml version='2.0'?>", "1:1: XML version 2.0 isn't supported"),
+    ("<?xml version='1.'?>", "1:1: XML version 1. isn't supported"),
+    ("<?xml version='1.0a'?>", "1:1: XML version 1.0a isn't supported"),
+    ("<?xml version='1.0' encoding=''?>", `1:1: "" isn't a valid name for an encoding`),
+    ("<?xml version='1.0' encoding='8bit'?>", `1:1: "8bit" isn't a valid name for an encoding`),
+    ("<?xml version='1.0' encoding='a !'?>", `1:1: "a !" isn't a valid name for an encoding`),
     ("<?xml version='1.0' standalone='maybe'?>", "1:1: standalone must be yes or no"),
     ("<?xml version='1.0'encoding='UTF-8'?>", "1:20: expected ?>"),
     (" <?xml version='1.0'?>", "1:2: <?xml is reserved for a declaration at the very start"),
     ("<!DOCTYPE r PUBLIC 'a'>", "1:23: expected a space"),
+    (`<!DOCTYPE r PUBLIC "{}" "x">`, "1:21: a public identifier can't have this character"),
+    ("<!DOCTYPE r PUBLIC 'a\n\t' 'x'>", "2:1: a public identifier can't have this character"),
+    ("<!DOCTYPE r PUBLIC 'aé' 'x'>", "1:22: a public identifier can't have this character"),
     ("<!DOCTYPE r SYSTEM 'a>", "1:20: this value has no closing '"),
     ("<!DOCTYPE r [<!ENTITY e 'x'>]>", "1:14: declarations inside a DOCTYPE aren't supported"),
   )
