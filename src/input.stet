@@ -1,7 +1,7 @@
 // A document, along with what's needed to point to a place in its file.
-import scan
 import ./encoding
 import ./marks { Mark }
+import ./places { Cursor }
 import ./reader { Document }
 
 pub type Input { title: Text, source: Text, pub readonly document: Document }
@@ -14,10 +14,18 @@ pub fn Input.new(title: Str, bytes: [u8], marks: [Mark]) -> Input {
 
 // Returns where a node starts, as in a.xml:3:5. An index past the last node is the file's end.
 pub fn Input.place_of_node(self, index: Size) -> Text {
-  @place(@document.offsets.get(index) else @source.size)
+  var cursor = Cursor(@source)
+  cursor.move_to(@document.offsets.get(index) else @source.size)
+  @place(cursor)
 }
 
-pub fn Input.place(self, offset: Size) -> Text {
-  position = scan.position(@source, offset)
-  "{@title}:{position.line}:{position.column}"
+// Passes each warning to `handle`, with its place in front.
+pub fn Input.each_warning(self, handle: fn(Str)) {
+  var cursor = Cursor(@source)
+  for warning in @document.warnings.found {
+    cursor.move_to(warning.offset)
+    handle("{@place(cursor)}: warning: {warning.message}")
+  }
 }
+
+fn Input.place(self, cursor: Cursor) -> Text { "{@title}:{cursor.line}:{cursor.column}" }

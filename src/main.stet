@@ -69,10 +69,7 @@ fn load(file: cli.FileOrDash?, marks: [Mark]) -> Input {
     fail Trouble { message: "{title(file)}:{e.line}:{e.column}: {e.message}" }
   }
 
-  for warning in loaded.document.warnings.found {
-    complain("{loaded.place(warning.offset)}: warning: {warning.message}")
-  }
-
+  loaded.each_warning(complain)
   loaded
 }
 

@@ -1,5 +1,5 @@
 #!/usr/bin/env python3
-"""Runs both commands on documents that are long, deep and wide."""
+"""Runs both commands on documents that are long, deep and wide, or full of warnings."""
 import os
 import subprocess
 
@@ -47,3 +47,25 @@ check(
     + "".join(f' {prefix[n]}:x=""' for n in numbers)
     + "/>",
 )
+
+
+def check_warnings(separator, place_of):
+    """Gives each of many elements a warning of its own."""
+    count = 400_000
+    body = "".join(f'{separator}<é a{n:06}="p:x"/>' for n in range(count))
+    with open("warned", "w", encoding="utf-8") as file:
+        file.write(f'<r xmlns:p="urn:tax">{body}</r>')
+
+    # This takes about a second. Counting from the start of the file or the line takes minutes.
+    command = [os.environ["PROGRAM"], "tidy", "warned"]
+    done = subprocess.run(command, capture_output=True, timeout=30)
+    assert (done.returncode, done.stdout.decode()) == (0, f"{HEADER}<r>{body}</r>\n")
+    assert done.stderr.decode().splitlines() == [
+        f"xmltidy: warned:{place_of(n)}: warning: a{n:06} seems to hold a name, "
+        f"which isn't rewritten without --names a{n:06}"
+        for n in range(count)
+    ]
+
+
+check_warnings("\n", lambda n: f"{n + 2}:4")
+check_warnings("", lambda n: f"1:{25 + 18 * n}")
