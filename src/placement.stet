@@ -139,7 +139,7 @@ pub spec fn is_home(nodes: [Node], count: Int, namespace: Str, home: Int) -> Boo
     and every inner in home + 1..nodes.size { not holds_uses(nodes, count, namespace, inner) }
 }
 
-spec fn is_placed(nodes: [Node], count: Int, namespace: Str, home: Size?) -> Bool {
+pub spec fn is_placed(nodes: [Node], count: Int, namespace: Str, home: Size?) -> Bool {
   match home {
     some(element) => is_home(nodes, count, namespace, element)
     none => not is_used(nodes, count, namespace)

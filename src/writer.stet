@@ -1,18 +1,18 @@
 // Writes a document in its one stable form.
 import ./document { Attribute, Node }
 import ./escapes
+import ./layout { Layout }
 import ./names { Name }
-import ./placement
-import ./prefixes
 
-type Writer {
-  prefix_of: Map<Text, Text>,
-  declared_at: Map<Size, List<Text>>,  // For a node's index, these are the namespaces to declare.
-  out: List<u8> = [],
-}
+type Writer { layout: Layout, out: List<u8> = [] }
 
 pub fn write(nodes: [Node]) -> List<u8> {
-  var writer = Writer(nodes), open = List<read Name>()
+  // Each start tag is written for its own node, by a layout that fits the document.
+  claim before Writer.add_start_tag(writer, index, name, attributes, _) {
+    writer.layout.fits(nodes) and nodes.get(index) == some(:start(name, attributes))
+  }
+
+  var writer = Writer { layout: Layout(nodes) }, open = List<read Name>()
   writer.out.extend(`<?xml version="1.0" encoding="UTF-8"?>` + "\n")
   for index, node in nodes {
     match node {
@@ -36,19 +36,6 @@ pub fn write(nodes: [Node]) -> List<u8> {
   take writer.out
 }
 
-fn Writer.new(nodes: [Node]) -> Writer {
-  homes = placement.find_homes(nodes)
-  namespaces = homes.keys().sorted()
-  var declared_at = Map<Size, List<Text>>()
-  for namespace in namespaces {
-    // Every XML reader already knows the prefix xml.
-    if namespace == names.xml_namespace { continue }
-    declared_at.get_or_insert(homes[namespace], []).push(namespace)
-  }
-
-  Writer { prefix_of: prefixes.choose(namespaces), declared_at }
-}
-
 fn Writer.add_start_tag(
   edit self,
   index: Size,
@@ -56,6 +43,16 @@ fn Writer.add_start_tag(
   attributes: [Attribute],
   is_empty: Bool,
 ) {
+  // The tag has just the declarations that the layout gives it, and each name has its namespace's
+  // prefix.
+  claim @out
+    == old @out
+      + "<".bytes
+      + name_form(name, @layout)
+      + declarations_form(@layout, index)
+      + attributes.flat_map(attribute => attribute_form(attribute, @layout))
+      + (if is_empty { "/>" } else { ">" }).bytes
+
   @out.push('<')
   @add_name(name)
   @add_declarations(index)
@@ -70,35 +67,91 @@ fn Writer.add_end_tag(edit self, name: Name) {
 }
 
 fn Writer.add_declarations(edit self, index: Size) {
-  namespaces = @declared_at.get(index) else return
-  for namespace in namespaces {
-    @out.extend(" xmlns:{@prefix_of[namespace]}=\"")
-    escapes.write(edit @out, namespace, :attribute)
-    @out.push('"')
-  }
+  claim @out == old @out + declarations_form(@layout, index)
+
+  namespaces = @layout.declared_at.get(index) else return
+  for namespace in namespaces { @add_declaration(namespace) }
+}
+
+fn Writer.add_declaration(edit self, namespace: Str) {
+  claim @out == old @out + declaration_form(namespace, @layout)
+
+  @out.extend(" xmlns:")
+  @out.extend(@layout.prefix_of[namespace])
+  @out.extend("=\"")
+  escapes.write(edit @out, namespace, :attribute)
+  @out.push('"')
 }
 
 fn Writer.add_attribute(edit self, attribute: Attribute) {
+  claim @out == old @out + attribute_form(attribute, @layout)
+
   @out.push(' ')
   @add_name(attribute.name)
   @out.extend("=\"")
   match attribute.value {
     :text(text) => escapes.write(edit @out, text, :attribute)
-    :names(listed) => for index, name in listed {
-      if index > 0 { @out.push(' ') }
-      @add_name(name)
-    }
+    :names(listed) => @add_names(listed)
   }
 
   @out.push('"')
 }
 
+fn Writer.add_names(edit self, listed: [Name]) {
+  claim @out == old @out + names_form(listed, @layout)
+
+  for index, name in listed {
+    invariant @out == old @out + names_form(listed[..index], @layout)
+
+    if index > 0 { @out.push(' ') }
+    @add_name(name)
+  }
+}
+
 // The output never has a default namespace, so a name with no prefix is always in no namespace.
 fn Writer.add_name(edit self, name: Name) {
+  claim @out == old @out + name_form(name, @layout)
+
   if not name.namespace.is_empty() {
-    @out.extend(@prefix_of[name.namespace.value])
+    @out.extend(@layout.prefix_of[name.namespace.value])
     @out.push(':')
   }
 
   @out.extend(name.local)
+}
+
+spec fn declarations_form(chosen: Layout, index: Size) -> [u8] {
+  declared = chosen.declared_at.get(index) else return []
+  declared.flat_map(namespace => declaration_form(namespace, chosen))
+}
+
+spec fn declaration_form(namespace: Str, chosen: Layout) -> [u8] {
+  address = escapes.escaped(namespace.bytes, :attribute)
+  " xmlns:".bytes + prefix_form(namespace, chosen) + quoted(address)
+}
+
+spec fn attribute_form(attribute: Attribute, chosen: Layout) -> [u8] {
+  value = match attribute.value {
+    :text(text) => escapes.escaped(text.bytes, :attribute)
+    :names(listed) => names_form(listed, chosen)
+  }
+
+  " ".bytes + name_form(attribute.name, chosen) + quoted(value)
+}
+
+spec fn quoted(value: [u8]) -> [u8] { "=\"".bytes + value + "\"".bytes }
+
+spec fn names_form(listed: [Name], chosen: Layout) -> [u8] {
+  last = listed.last() else return []
+  if listed.size == 1 { return name_form(last, chosen) }
+  names_form(listed[..listed.size - 1], chosen) + " ".bytes + name_form(last, chosen)
+}
+
+spec fn name_form(name: Name, chosen: Layout) -> [u8] {
+  if name.namespace.is_empty() { return name.local.bytes }
+  prefix_form(name.namespace.value, chosen) + ":".bytes + name.local.bytes
+}
+
+spec fn prefix_form(namespace: Str, chosen: Layout) -> [u8] {
+  if chosen.prefix_of.get(namespace) is some(prefix) { prefix.bytes } else { [] }
 }

@@ -1,0 +1,85 @@
+// How a document's namespaces are written: the prefix of each, and where it's declared.
+import ./document { Node }
+import ./names
+import ./placement
+import ./prefixes
+
+pub type Layout {
+  pub readonly prefix_of: Map<Text, Text>,
+  // For a node's index, these are the namespaces to declare.
+  pub readonly declared_at: Map<Size, List<Text>>,
+}
+
+pub fn Layout.new(nodes: [Node]) -> Layout {
+  // Each namespace that's used has its own prefix, and is declared once, at its home. No other is.
+  claim result.fits(nodes)
+
+  homes = placement.find_homes(nodes)
+  namespaces = homes.keys().sorted()
+  Layout { prefix_of: prefixes.choose(namespaces), declared_at: group_by_home(namespaces, homes) }
+}
+
+fn group_by_home(namespaces: [Text], homes: Map<Text, Size>) -> Map<Size, List<Text>> {
+  proved require is_rising(namespaces)
+  claim every namespace in namespaces {
+    namespace == names.xml_namespace
+      or (homes.get(namespace) is some(home)
+        and result.get(home) is some(declared)
+        and declared.has(namespace))
+  }
+
+  claim every index, declared in result {
+    is_rising(declared) and every namespace in declared {
+      namespace != names.xml_namespace and homes.get(namespace) == index
+    }
+  }
+
+  var declared_at = Map<Size, List<Text>>()
+  for at, namespace in namespaces {
+    invariant every _, declared in declared_at {
+      every each in declared {
+        every later in at..namespaces.size { each < namespaces[later] }
+      }
+    }
+
+    // Every XML reader already knows the prefix xml.
+    if namespace == names.xml_namespace { continue }
+    declared_at.get_or_insert(homes[namespace], []).push(namespace)
+  }
+
+  declared_at
+}
+
+pub spec fn Layout.fits(self, nodes: [Node]) -> Bool {
+  @has_distinct_prefixes() and @leaves_nothing_out(nodes) and @has_nothing_spare(nodes)
+}
+
+spec fn Layout.has_distinct_prefixes(self) -> Bool {
+  every a, first in @prefix_of {
+    every b, second in @prefix_of { a == b or first != second }
+  }
+}
+
+// Each namespace that's used has a prefix, and is declared unless it's XML's own.
+spec fn Layout.leaves_nothing_out(self, nodes: [Node]) -> Bool {
+  every namespace: Text {
+    is_declared = any _, declared in @declared_at { declared.has(namespace) }
+    if placement.is_used(nodes, nodes.size, namespace) {
+      @prefix_of.has(namespace) and is_declared == (namespace != names.xml_namespace)
+    }
+  }
+}
+
+// A namespace is only declared at its home, and only once there. One that's unused has no home.
+spec fn Layout.has_nothing_spare(self, nodes: [Node]) -> Bool {
+  every index, declared in @declared_at {
+    is_rising(declared)
+      and every namespace in declared { placement.is_home(nodes, nodes.size, namespace, index) }
+  }
+}
+
+spec fn is_rising(namespaces: [Text]) -> Bool {
+  every j in 0..namespaces.size {
+    every i in 0..j { namespaces[i] < namespaces[j] }
+  }
+}
