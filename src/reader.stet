@@ -2,6 +2,7 @@
 import scan
 import ./document { Attribute, Node }
 import ./marks { Mark }
+import ./meanings
 import ./names { Name, Namespace, WrittenName }
 import ./scope { Declaration, Scope }
 import ./tokens { Token, WrittenAttribute }
@@ -22,6 +23,7 @@ type Reader {
   scope_sizes: List<Size> = [],  // This is the scope's size just outside each open element.
   no_namespace: Namespace,
 }
+  claim @no_namespace.is_empty()
 
 pub fn read(source: Str, marks: [Mark] = []) -> Document {
   var nodes = List<Node>(), offsets = List<Size>()
@@ -138,6 +140,9 @@ fn declaration_mistake(prefix: Str, namespace: Str) -> Text? {
 }
 
 fn Reader.resolve(self, name: WrittenName, offset: Size) -> Name {
+  claim succeeds == meanings.is_declared(@scope.declarations, name.prefix)
+  claim if succeeds { meanings.name_means(@scope.declarations, name, result) }
+
   namespace = @scope.lookup(name.prefix)
     else fail Mistake(offset, "the prefix {name.prefix} of {name.spelling()} isn't declared")
   Name { namespace, local: name.local }
@@ -148,6 +153,11 @@ fn Reader.resolve_attribute(
   element: Name,
   take attribute: WrittenAttribute,
 ) -> Attribute {
+  // A value is read as names just if it's marked, and otherwise keeps its characters.
+  claim if succeeds {
+    meanings.attribute_means(@scope.declarations, @marks, element, old attribute, result)
+  }
+
   // The default namespace doesn't apply to an attribute's name.
   name = if attribute.name.prefix.is_empty() {
     Name { namespace: @no_namespace, local: attribute.name.local }
@@ -165,14 +175,27 @@ fn Reader.resolve_attribute(
 
 // As in XML Schema, a name in a value is in the default namespace if it has no prefix.
 fn Reader.resolve_value(self, attribute: WrittenAttribute) -> List<Name> {
-  attribute.value.words().map(word => {
-    name = WrittenName.parse(word) else {
-      message = "{attribute.name.spelling()} is marked as names, but {word} isn't one"
-      fail Mistake(attribute.offset, message)
-    }
+  claim if succeeds {
+    meanings.value_means(@scope.declarations, attribute.value, result)
+  }
 
-    @resolve(name, attribute.offset)
-  })
+  // It's only refused for a word that isn't a name, or whose prefix isn't declared.
+  claim succeeds == every word in attribute.value.word_list() {
+    WrittenName.parse(word) is some(name) and meanings.is_declared(@scope.declarations, name.prefix)
+  }
+
+  attribute.value.words().map(word => @resolve_word(word, attribute))
+}
+
+fn Reader.resolve_word(self, word: Str, attribute: WrittenAttribute) -> Name {
+  claim if succeeds { meanings.word_means(@scope.declarations, word, result) }
+
+  name = WrittenName.parse(word) else {
+    message = "{attribute.name.spelling()} is marked as names, but {word} isn't one"
+    fail Mistake(attribute.offset, message)
+  }
+
+  @resolve(name, attribute.offset)
 }
 
 fn Mistake.new(offset: Size, message: Str) -> Mistake { Mistake { offset, message } }
