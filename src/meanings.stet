@@ -1,18 +1,18 @@
 // What written names mean, as Namespaces in XML 1.0 and XML Schema define it. It's only for claims,
 // and calls none of the code that it judges.
-import ./document { Attribute }
+import ./document { Attribute, Node }
 import ./marks { Mark }
 import ./names { Name, WrittenName }
 import ./scope { Declaration }
-import ./tokens { WrittenAttribute }
+import ./tokens { Token, WrittenAttribute }
 
 // The empty prefix stands for the default namespace.
-pub spec fn is_bound(in_force: [Declaration], prefix: Str, namespace: Str) -> Bool {
+pub spec fn is_bound(in_force: [Declaration], prefix: [u8], namespace: Str) -> Bool {
   scope.innermost(in_force, prefix, in_force.size) is some(at)
     and in_force[at].namespace.value == namespace
 }
 
-pub spec fn is_declared(in_force: [Declaration], prefix: Str) -> Bool {
+pub spec fn is_declared(in_force: [Declaration], prefix: [u8]) -> Bool {
   scope.innermost(in_force, prefix, in_force.size) is not none
 }
 
@@ -31,11 +31,11 @@ pub spec fn attribute_name_means(
   name.local == written.local and name.namespace.value == ""
 }
 
-pub spec fn word_means(in_force: [Declaration], word: Str, name: Name) -> Bool {
+pub spec fn word_means(in_force: [Declaration], word: [u8], name: Name) -> Bool {
   match word.cut(':') {
     (prefix, some(local)) =>
-      name.local == local and is_bound(in_force, prefix, name.namespace.value)
-    (local, none) => name.local == local and is_bound(in_force, "", name.namespace.value)
+      name.local.bytes == local and is_bound(in_force, prefix, name.namespace.value)
+    (local, none) => name.local.bytes == local and is_bound(in_force, "", name.namespace.value)
   }
 }
 
@@ -64,5 +64,66 @@ pub spec fn attribute_means(
     :names(listed) =>
       is_marked(marked, element, attribute.name) and value_means(in_force, written.value, listed)
     :text(text) => not is_marked(marked, element, attribute.name) and text == written.value
+  }
+}
+
+pub spec fn is_declaration(name: WrittenName) -> Bool {
+  name.prefix == "xmlns" or (name.prefix == "" and name.local == "xmlns")
+}
+
+// `inside` is `outside`, followed by each declaration that's among a tag's attributes.
+pub spec fn adds_declarations(
+  outside: [Declaration],
+  written: [WrittenAttribute],
+  inside: [Declaration],
+) -> Bool {
+  last = written.last() else return inside == outside
+  earlier = written[..written.size - 1]
+  if not is_declaration(last.name) { return adds_declarations(outside, earlier, inside) }
+
+  inside.last() is some(added)
+    and added.prefix == (if last.name.prefix == "" { "" } else { last.name.local })
+    and added.namespace.value == last.value
+    and adds_declarations(outside, earlier, inside[..inside.size - 1])
+}
+
+// A start tag, with the declarations that are in force inside it.
+pub spec data Tag { in_force: [Declaration], name: WrittenName, attributes: [WrittenAttribute] }
+
+pub spec fn has_attribute(tag: Tag, marked: [Mark], element: Name, attribute: Attribute) -> Bool {
+  any written in tag.attributes {
+    not is_declaration(written.name)
+      and attribute_means(tag.in_force, marked, element, written, attribute)
+  }
+}
+
+// The node has the tag's name, and all of its attributes and no others, in order of name.
+pub spec fn tag_means(tag: Tag, marked: [Mark], node: Node) -> Bool {
+  :start(element, attributes) = node else return false
+  name_means(tag.in_force, tag.name, element)
+    and (every attribute in attributes { has_attribute(tag, marked, element, attribute) })
+    and (every written in tag.attributes {
+      is_declaration(written.name) or any attribute in attributes {
+        attribute_means(tag.in_force, marked, element, written, attribute)
+      }
+    })
+    and every i in 1..attributes.size { attributes[i - 1].name < attributes[i].name }
+}
+
+pub spec fn token_means(
+  in_force: [Declaration],
+  marked: [Mark],
+  token: Token,
+  node: Node?,
+) -> Bool {
+  match token {
+    :start(name, attributes) =>
+      node is some(start) and tag_means(Tag { in_force, name, attributes }, marked, start)
+    :end => node is some(:end)
+    :text(text) => node is some(:text(kept)) and kept == text
+    :comment(comment) => node is some(:comment(kept)) and kept == comment
+    :instruction(target, content) =>
+      node is some(:instruction(kept_target, kept)) and kept_target == target and kept == content
+    :doctype => node is none
   }
 }

@@ -2,7 +2,7 @@
 import scan
 import ./document { Attribute, Node }
 import ./marks { Mark }
-import ./meanings
+import ./meanings { Tag }
 import ./names { Name, Namespace, WrittenName }
 import ./scope { Declaration, Scope }
 import ./tokens { Token, WrittenAttribute }
@@ -50,6 +50,14 @@ pub fn each_node<E>(source: Str, marks: [Mark], handle: fn(take Node, Size) fail
 }
 
 fn Reader.new(marks: [Mark]) -> Reader {
+  // At first there's no default namespace, and only the prefix xml is declared.
+  claim result.marks == marks and result.scope_sizes.is_empty()
+  claim result.scope.declarations is [first, second]
+    and first.prefix == ""
+    and first.namespace.value == ""
+    and second.prefix == "xml"
+    and second.namespace.value == names.xml_namespace
+
   no_namespace = Frozen.of("")
   var scope = Scope()
   scope.declare(Declaration { prefix: "", namespace: no_namespace })
@@ -58,6 +66,27 @@ fn Reader.new(marks: [Mark]) -> Reader {
 }
 
 fn Reader.node_for(edit self, take token: Token, offset: Size) -> Node? {
+  spec outside = old @scope.declarations
+  spec sizes = old @scope_sizes
+
+  // A node says what its token means.
+  claim if succeeds {
+    meanings.token_means(@scope.declarations, @marks, old token, result)
+  }
+
+  // A declaration is in force from its element's start to its end, and nothing else changes that.
+  claim if succeeds {
+    @marks == old @marks and match old token {
+      :start(_, attributes) => meanings.adds_declarations(outside, attributes, @scope.declarations)
+        and @scope_sizes == sizes + [outside.size]
+      :end => sizes.last() is some(size)
+        and size <= outside.size
+        and @scope.declarations == outside[..size]
+        and @scope_sizes == sizes[..sizes.size - 1]
+      else => @scope.declarations == outside and @scope_sizes == sizes
+    }
+  }
+
   match take token {
     :start(name, attributes) => @start_element(name, attributes, offset)
     :end => @end_element()
@@ -80,13 +109,42 @@ fn Reader.start_element(
   take written: List<WrittenAttribute>,
   offset: Size,
 ) -> Node {
+  claim if succeeds {
+    meanings.adds_declarations(old @scope.declarations, old written, @scope.declarations)
+      and @scope_sizes == old @scope_sizes + [old @scope.declarations.size]
+  }
+
+  claim if succeeds {
+    whole = Tag { in_force: @scope.declarations, name: tag, attributes: old written }
+    meanings.tag_means(whole, @marks, result)
+  }
+
   // A declaration covers its whole tag, even the names that come before it.
   @scope_sizes.push(@scope.declarations.size)
   @declare_all(written)
 
   name = @resolve(tag, offset)
   var attributes = List<Attribute>()
-  for attribute in take written {
+  for at, attribute in take written {
+    invariant every resolved in attributes {
+      any i in 0..at {
+        not meanings.is_declaration((old written)[i].name)
+          and meanings.attribute_means(
+            @scope.declarations,
+            @marks,
+            name,
+            (old written)[i],
+            resolved,
+          )
+      }
+    }
+
+    invariant every i in 0..at {
+      meanings.is_declaration((old written)[i].name) or any resolved in attributes {
+        meanings.attribute_means(@scope.declarations, @marks, name, (old written)[i], resolved)
+      }
+    }
+
     if declared_prefix(attribute.name) is none {
       attributes.push(@resolve_attribute(name, attribute))
     }
@@ -105,8 +163,18 @@ fn Reader.end_element(edit self) -> Node {
 }
 
 fn Reader.declare_all(edit self, attributes: [WrittenAttribute]) {
+  claim if succeeds {
+    meanings.adds_declarations(old @scope.declarations, attributes, @scope.declarations)
+  }
+
   var declared = Set<Str>()
-  for attribute in attributes {
+  for at, attribute in attributes {
+    invariant meanings.adds_declarations(
+      old @scope.declarations,
+      attributes[..at],
+      @scope.declarations,
+    )
+
     prefix = declared_prefix(attribute.name) else continue
     if declared.has(prefix) {
       fail Mistake(attribute.offset, "this element has {attribute.name.spelling()} twice")

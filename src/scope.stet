@@ -18,11 +18,11 @@ pub type Scope {
   }
 
 // The position of the prefix's last declaration before `end`.
-pub spec fn innermost(declarations: [Declaration], prefix: Str, end: Int) -> Int? {
+pub spec fn innermost(declarations: [Declaration], prefix: [u8], end: Int) -> Int? {
   claim if result is some(at) { 0 <= at < end and at < declarations.size }
 
   if not 0 < end <= declarations.size { return none }
-  if declarations[end - 1].prefix == prefix {
+  if declarations[end - 1].prefix.bytes == prefix {
     end - 1
   } else {
     innermost(declarations, prefix, end - 1)
