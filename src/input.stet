@@ -14,9 +14,16 @@ pub fn Input.new(title: Str, bytes: [u8], marks: [Mark]) -> Input {
 
 // Returns where a node starts, as in a.xml:3:5. An index past the last node is the file's end.
 pub fn Input.place_of_node(self, index: Size) -> Text {
+  claim result == @place_of(index)
+
   var cursor = Cursor(@source)
   cursor.move_to(@document.offsets.get(index) else @source.size)
   @place(cursor)
+}
+
+pub spec fn Input.place_of(self, index: Int) -> [u8] {
+  offset = @document.offsets.get(index) else @source.size
+  "{@title}:{places.line_at(@source, offset)}:{places.column_at(@source, offset)}".bytes
 }
 
 // Passes each warning to `handle`, with its place in front.

@@ -13,6 +13,7 @@ pub type Document {
   pub readonly offsets: List<Size>,  // This is where each node starts in the source.
   pub readonly warnings: Warnings,
 }
+  claim @offsets.size == @nodes.size
 
 data Mistake { offset: Size, message: Text }
 
@@ -28,6 +29,8 @@ type Reader {
 pub fn read(source: Str, marks: [Mark] = []) -> Document {
   var nodes = List<Node>(), offsets = List<Size>()
   noticed = each_node(source, marks, (take node, offset) => {
+    invariant offsets.size == nodes.size
+
     nodes.push(node)
     offsets.push(offset)
   })

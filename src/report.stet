@@ -12,6 +12,16 @@ pub fn first_difference(left: Input, right: Input) -> Text? {
   // There's a report exactly when the documents say different things.
   claim (result is none) == (left.document.nodes == right.document.nodes)
 
+  // It describes the first node that differs, and gives that node's line and column in each file.
+  claim every first: Size {
+    if compare.is_first_mismatch(left.document.nodes, right.document.nodes, first) {
+      what = describe(left.document.nodes, right.document.nodes, first)
+      heading = "{what.path}: {what.subject} differs\n".bytes
+      result is some(report)
+        and report.bytes == heading + side(left, first, what.left) + side(right, first, what.right)
+    }
+  }
+
   at = try compare.first_mismatch(left.document.nodes, right.document.nodes)
   difference = describe(left.document.nodes, right.document.nodes, at)
   """
@@ -20,6 +30,10 @@ pub fn first_difference(left: Input, right: Input) -> Text? {
       {right.place_of_node(at)}: {difference.right}
 
     """
+}
+
+spec fn side(file: Input, at: Size, shown: Str) -> [u8] {
+  "  ".bytes + file.place_of(at) + ": {shown}\n".bytes
 }
 
 fn describe(left: [Node], right: [Node], at: Size) -> Difference {
