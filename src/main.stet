@@ -37,6 +37,24 @@ fn main() -> u8 {
 }
 
 fn run(options: Options) -> u8 {
+  // A document that can't be read ends the command, and nothing is printed.
+  claim if Input.new failed _ { fails and print never called }
+  claim never uses Stdout except [print]
+
+  // All that's printed is one whole tidy form, or one whole report.
+  claim print.calls.size <= 1
+  claim before print(bytes) {
+    (any tidy.tidy(_, _) returned output { output == bytes })
+      or any report.first_difference(_, _) returned found {
+        found is some(text) and text.bytes == bytes
+      }
+  }
+
+  // diff only exits with 0 if the comparison found nothing.
+  claim if succeeds and options.command is :diff(_, _) {
+    (result == 0) == report.first_difference returned none
+  }
+
   marks = options.names.map(text => parse_mark(text))
   match options.command {
     :tidy(file) => print(tidy.tidy(load(file, marks).document.nodes, marks))
