@@ -2,22 +2,43 @@
 // write each of them, and the tidy form that each should have.
 import random { Rng }
 
-// These are in order of address.
-pub table Space | address: Str | prefix: Str {
-  nowhere       | ""           | ""
-  cart          | "urn:cart"   | "cart"
-  shop          | "urn:shop"   | "shop"
-  tax           | "urn:tax"    | "tax"
+// These are in order of address. Three want the word shop, and one has no telling word.
+pub table Space | address: Str                           | word: Str {
+  nowhere       | ""                                     | ""
+  xsi           | "http://www.w3.org/2001/XMLSchema-instance" | "xsi"
+  xml           | "http://www.w3.org/XML/1998/namespace" | "xml"
+  loud_shop     | "urn:SHOP"                             | "shop"
+  shop          | "urn:shop"                             | "shop"
+  odd_shop      | "urn:shop?&"                           | "shop"
+  tax           | "urn:tax"                              | "tax"
+  wordless      | "urn:x:1"                              | "ns"
 }
 
 pub data Label { space: Space, local: Text }
 
+// The names are the value if a mark covers the attribute, and otherwise the text is.
+pub data Setting { label: Label, text: Text, names: List<Label> }
+
 pub data Tree {
   label: Label,
-  attributes: List<(Label, Text)>,  // They're in sorted order.
-  refers_to: Label?,  // This is the value of the attribute `a`, which sorts first and is marked.
-  text: Text,
-  children: List<Tree>,
+  attributes: List<Setting>,  // They're in sorted order.
+  content: List<Content>,     // A text is never empty, and never beside another.
+}
+
+pub type Content = element(Tree) | text(Text) | comment(Text) | instruction(Text)
+
+// It has one element, and may have comments and instructions around that.
+pub data File { content: List<Content> }
+
+// These are the arguments for --names. `is_marked` says the same.
+pub const mark_arguments: List<Text> = ["a", "xsi:b", "e@b", `{urn:shop}f@{urn:tax}a`]
+
+fn is_marked(element: Label, attribute: Label) -> Bool {
+  match (element.space, element.local[..], attribute.space, attribute.local[..]) {
+    (_, _, :nowhere, "a") | (_, _, :xsi, "b") => true
+    (:nowhere, "e", :nowhere, "b") | (:shop, "f", :tax, "a") => true
+    else => false
+  }
 }
 
 table Symbol      | itself: Str | in_text: Str | in_value: Str {
@@ -34,32 +55,48 @@ table Symbol      | itself: Str | in_text: Str | in_value: Str {
   carriage_return | "\r"        | "&#xD;"      | "&#xD;"
 }
 
-pub fn random_tree(edit rng: Rng, depth: Int) -> Tree {
-  var attributes = List<(Label, Text)>(), children = List<Tree>()
+// Most files use only some of the namespaces, so the same one gets different numbers.
+pub fn random_file(edit rng: Rng, depth: Int) -> File {
+  spaces = [Space.nowhere] + List.filled_by(1 + rng.below(6), _ => pick(edit rng, Space.all))
+  var content: List<Content> = [:element(random_tree(edit rng, spaces, depth))]
+  for _ in 0..rng.below(3) {
+    content.insert(rng.below(content.size + 1), random_aside(edit rng))
+  }
+
+  File { content }
+}
+
+pub fn random_tree(edit rng: Rng, spaces: [Space], depth: Int) -> Tree {
+  var attributes = List<Setting>(), content = List<Content>()
   for space in Space.all {
-    for local in ["x", "y"] {
-      if rng.below(8) == 0 {
-        attributes.push((Label { space, local }, random_text(edit rng)))
-      }
+    for local in ["a", "b"] {
+      if not spaces.has(space) or rng.below(6) > 0 { continue }
+      names = List.filled_by(rng.below(4), _ => random_label(edit rng, spaces))
+      attributes.push(Setting { label: Label { space, local }, text: random_text(edit rng), names })
     }
   }
 
-  if depth > 0 {
-    for _ in 0..rng.below(4) { children.push(random_tree(edit rng, depth - 1)) }
+  for _ in 0..rng.below(7) {
+    text = random_text(edit rng)
+    match rng.below(6) {
+      0..=2 if depth > 0 => content.push(:element(random_tree(edit rng, spaces, depth - 1)))
+      3 => content.push(random_aside(edit rng))
+      4 | 5 if text != "" and content.last() is not some(:text(_)) => content.push(:text(text))
+      else => {}
+    }
   }
 
-  refers_to = if rng.below(4) == 0 { random_label(edit rng) } else { none }
-  Tree {
-    label: random_label(edit rng),
-    attributes,
-    refers_to,
-    text: random_text(edit rng),
-    children,
-  }
+  Tree { label: random_label(edit rng, spaces), attributes, content }
 }
 
-fn random_label(edit rng: Rng) -> Label {
-  Label { space: pick(edit rng, Space.all), local: pick(edit rng, ["e", "f"]) }
+// Nothing in one of these is escaped, and what looks like markup or a prefix isn't.
+pub fn random_aside(edit rng: Rng) -> Content {
+  text = pick(edit rng, ["", "é", "a\nb ", "<p:e xmlns:p='&amp;'>", "]]>"])
+  if rng.below(2) == 0 { :comment(text) } else { :instruction(text) }
+}
+
+fn random_label(edit rng: Rng, spaces: [Space]) -> Label {
+  Label { space: pick(edit rng, spaces), local: pick(edit rng, ["e", "f"]) }
 }
 
 fn random_text(edit rng: Rng) -> Text {
@@ -68,42 +105,82 @@ fn random_text(edit rng: Rng) -> Text {
 
 fn pick<T: Copy>(edit rng: Rng, choices: [T]) -> T { choices[rng.below(choices.size)] }
 
-fn Tree.own_labels(self) -> List<Label> {
-  var labels: List<Label> = [@label]
-  for (label, _) in @attributes { labels.push(label) }
-  if @refers_to is some(label) { labels.push(label) }
-  labels
+// Has a line for each start, end, text, comment and instruction, with all that it says.
+pub fn File.meaning(self) -> List<Text> { @content.flat_map(each => each.meaning()) }
+
+fn Content.meaning(self) -> List<Text> {
+  :element(tree) = self else return ["{self}"]
+  values = tree.attributes.map(each => if is_marked(tree.label, each.label) {
+    "{each.label}={each.names}"
+  } else {
+    "{each.label}='{each.text}'"
+  })
+
+  ["{tree.label} {values.join(" ")}"] + tree.content.flat_map(each => each.meaning()) + ["end"]
 }
 
-fn Tree.uses_itself(self, space: Space) -> Bool { @own_labels().any(label => label.space == space) }
+// These are the names that are written like an element's: its own, and those in marked values.
+fn Tree.element_labels(self) -> List<Label> {
+  [@label] + @attributes.filter(each => is_marked(@label, each.label)).flat_map(each => each.names)
+}
 
-fn Tree.mentions(self, space: Space) -> Bool {
-  @uses_itself(space) or @children.any(child => child.mentions(space))
+fn Tree.uses_itself(self, space: Space) -> Bool {
+  @element_labels().any(label => label.space == space)
+    or @attributes.any(each => each.label.space == space)
+}
+
+fn Content.mentions(self, space: Space) -> Bool {
+  self is :element(tree)
+    and (tree.uses_itself(space) or tree.content.any(each => each.mentions(space)))
+}
+
+pub fn File.tidy_form(self) -> Text {
+  used = Space.all.filter(space => @content.any(each => each.mentions(space)))
+  lines = @content.map(each => each.tidy_form(used, [:nowhere, :xml]) + "\n")
+  `<?xml version="1.0" encoding="UTF-8"?>` + "\n" + lines.join("")
+}
+
+fn Content.tidy_form(self, used: [Space], declared: [Space]) -> Text {
+  match self {
+    :element(tree) => tree.tidy_form(used, declared)
+    :text(text) => symbols(text).map(symbol => symbol.in_text).join("")
+    :comment(text) => "<!--{text}-->"
+    :instruction(text) => if text == "" { "<?go?>" } else { "<?go {text}?>" }
+  }
 }
 
 // A declaration sinks until it meets an element that uses it, or two children that need it.
-pub fn Tree.tidy_form(self, take declared: List<Space> = [:nowhere]) -> Text {
-  var out = "<{@label.tidy_form()}"
+fn Tree.tidy_form(self, used: [Space], outer: [Space]) -> Text {
+  var out = "<{@label.tidy_form(used)}", declared = copy outer
   for space in Space.all {
-    is_needed = @uses_itself(space) or @children.count(child => child.mentions(space)) > 1
+    is_needed = @uses_itself(space) or @content.count(each => each.mentions(space)) > 1
     if is_needed and not declared.has(space) {
       declared.push(space)
-      out.add(" xmlns:{space.prefix}=\"{space.address}\"")
+      out.add(" xmlns:{space.prefix(used)}=\"{space.address.replace("&", "&amp;")}\"")
     }
   }
 
-  if @refers_to is some(label) { out.add(" a=\"{label.tidy_form()}\"") }
-  for (label, value) in @attributes {
-    out.add(" {label.tidy_form()}=\"{symbols(value).map(symbol => symbol.in_value).join("")}\"")
+  for each in @attributes {
+    value = if is_marked(@label, each.label) {
+      each.names.map(name => name.tidy_form(used)).join(" ")
+    } else {
+      symbols(each.text).map(symbol => symbol.in_value).join("")
+    }
+
+    out.add(" {each.label.tidy_form(used)}=\"{value}\"")
   }
 
-  var content = symbols(@text).map(symbol => symbol.in_text).join("")
-  for child in @children { content.add(child.tidy_form(declared)) }
-  if content == "" { "{out}/>" } else { "{out}>{content}</{@label.tidy_form()}>" }
+  content = @content.map(each => each.tidy_form(used, declared)).join("")
+  if content == "" { "{out}/>" } else { "{out}>{content}</{@label.tidy_form(used)}>" }
 }
 
-fn Label.tidy_form(self) -> Text {
-  if @space == :nowhere { @local } else { "{@space.prefix}:{@local}" }
+fn Label.tidy_form(self, used: [Space]) -> Text {
+  if @space == :nowhere { @local } else { "{@space.prefix(used)}:{@local}" }
+}
+
+fn Space.prefix(self, used: [Space]) -> Text {
+  number = used.count(other => other.word == @word and Int(other) <= Int(self))
+  if number == 1 { @word } else { "{@word}{number}" }
 }
 
 fn symbols(text: Str) -> List<Symbol> {
@@ -112,17 +189,30 @@ fn symbols(text: Str) -> List<Symbol> {
 }
 
 // These are few, and include tidy prefixes, so that they often hide or pass for each other.
-const nicknames: List<Text> = ["", "p", "q", "cart", "shop", "tax"]
+const nicknames: List<Text> = ["", "p", "q", "é", "ns", "shop", "shop2", "tax", "xsi"]
 
-// Writes the tree with random prefixes, declarations, attribute order and escapes.
-pub fn Tree.messy_form(self, edit rng: Rng, outer: Map<Text, Space> = Map()) -> Text {
-  var scope = outer
-  while not @can_be_written_in(scope) or rng.below(3) == 0 {
-    nickname = pick(edit rng, nicknames)
-    space = pick(edit rng, Space.all)
-    if nickname == "" or space != :nowhere { scope[nickname] = space }
+// Writes the file with random prefixes, declarations, attribute order, escapes and line breaks.
+pub fn File.messy_form(self, edit rng: Rng) -> Text {
+  var out: Text =
+    pick(edit rng, ["", "\n", "<?xml version='1.0'?>", "<!DOCTYPE e SYSTEM 'e.dtd'>\n"])
+  for each in @content {
+    out.add(each.messy_form(edit rng, Map.of_pairs([("xml", Space.xml)])) + gap(edit rng))
   }
 
+  out.replace("\n", pick(edit rng, ["\n", "\r\n", "\r"]))
+}
+
+fn Content.messy_form(self, edit rng: Rng, scope: Map<Text, Space>) -> Text {
+  match self {
+    :element(tree) => tree.messy_form(edit rng, scope)
+    :text(text) => messy_text(edit rng, text)
+    :comment(text) => "<!--{text}-->"
+    :instruction(text) => "<?go{if text == "" { "" } else { " " }}{gap(edit rng)}{text}?>"
+  }
+}
+
+fn Tree.messy_form(self, edit rng: Rng, outer: Map<Text, Space>) -> Text {
+  scope = @random_scope(edit rng, outer)
   var settings = List<(Text, Text)>()
   for nickname, space in scope {
     if outer.get(nickname) != space or rng.below(9) == 0 {
@@ -130,26 +220,47 @@ pub fn Tree.messy_form(self, edit rng: Rng, outer: Map<Text, Space> = Map()) -> 
     }
   }
 
-  if @refers_to is some(label) { settings.push(("a", pick(edit rng, label.spellings(scope)))) }
-  for (label, value) in @attributes {
-    settings.push((pick(edit rng, label.attribute_spellings(scope)), value))
+  for each in @attributes {
+    value = if is_marked(@label, each.label) {
+      words = each.names.map(name => pick(edit rng, name.spellings(scope)) + gap(edit rng))
+      gap(edit rng) + words.join(pick(edit rng, [" ", "\t", "\n", "\r"]))
+    } else {
+      each.text
+    }
+
+    settings.push((pick(edit rng, each.label.attribute_spellings(scope)), value))
   }
 
   rng.shuffle(edit settings)
   tag = pick(edit rng, @label.spellings(scope))
   var out = "<{tag}"
-  for (name, value) in settings { out.add(" {name}={messy_value(edit rng, value)}") }
+  for (name, value) in settings {
+    out.add(" {name}{gap(edit rng)}={gap(edit rng)}{messy_value(edit rng, value)}{gap(edit rng)}")
+  }
 
-  var content = messy_text(edit rng, @text)
-  for child in @children { content.add(child.messy_form(edit rng, scope)) }
-  if content == "" and rng.below(2) == 0 { "{out}/>" } else { "{out}>{content}</{tag}>" }
+  content = @content.map(each => each.messy_form(edit rng, scope)).join("")
+  if content == "" and rng.below(2) == 0 { return "{out}/>" }
+  "{out}>{content}</{tag}{gap(edit rng)}>"
+}
+
+// Declares nicknames at random until the tag can be written, and then perhaps some more.
+fn Tree.random_scope(self, edit rng: Rng, outer: Map<Text, Space>) -> Map<Text, Space> {
+  var scope = outer
+  while not @can_be_written_in(scope) or rng.below(3) == 0 {
+    nickname = pick(edit rng, nicknames)
+    space = pick(edit rng, Space.all)
+    if space != :xml and (nickname == "" or space != :nowhere) { scope[nickname] = space }
+  }
+
+  scope
 }
 
 fn Tree.can_be_written_in(self, scope: Map<Text, Space>) -> Bool {
-  @label.spellings(scope).size > 0
-    and (@refers_to?.spellings(scope).size else 1) > 0
-    and @attributes.all(((label, _)) => label.attribute_spellings(scope).size > 0)
+  @element_labels().all(label => label.spellings(scope).size > 0)
+    and @attributes.all(each => each.label.attribute_spellings(scope).size > 0)
 }
+
+fn gap(edit rng: Rng) -> Text { pick(edit rng, ["", "", "", " ", "\t", "\n "]) }
 
 fn Label.spellings(self, scope: Map<Text, Space>) -> List<Text> {
   var spellings = List<Text>()
@@ -169,7 +280,8 @@ fn messy_value(edit rng: Rng, value: Str) -> Text {
   quote = pick(edit rng, ["'", "\""])
   spelled = value.char_list().map(c => {
     must_escape = c is '&' | '<' | '\t' | '\n' | '\r' or "{c}" == quote
-    if must_escape or rng.below(4) == 0 { reference(edit rng, c) } else { "{c}" }
+    if must_escape or rng.below(4) == 0 { return reference(edit rng, c) }
+    if c == ' ' { pick(edit rng, [" ", "\t", "\n"]) } else { "{c}" }
   })
 
   quote + spelled.join("") + quote
@@ -186,5 +298,13 @@ fn messy_text(edit rng: Rng, text: Str) -> Text {
 }
 
 fn reference(edit rng: Rng, c: Char) -> Text {
-  if rng.below(2) == 0 { "&#{Int(c)};" } else { "&#x{Int(c).hex(2)};" }
+  match (c, rng.below(3)) {
+    ('&', 0) => "&amp;"
+    ('<', 0) => "&lt;"
+    ('>', 0) => "&gt;"
+    ('"', 0) => "&quot;"
+    ('\'', 0) => "&apos;"
+    (_, 1) => "&#{Int(c)};"
+    else => "&#x{Int(c).hex(2)};"
+  }
 }

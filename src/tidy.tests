@@ -1,29 +1,35 @@
 import random { Rng }
 import ./input { Input }
-import ./model { Tree }
-import ./names { Name }
+import ./model { Content, Space }
 import ./report
 
-fn marked() -> List<Mark> { [Mark { element: none, attribute: Name("", "a") }] }
+fn marked() -> List<Mark> {
+  model.mark_arguments.map(text => Mark.parse(text) else panic("the model's marks are valid"))
+}
 
 fn tidied(source: Str) -> Text {
   output = tidy(Input("", source, marked()).document.nodes, marked())
   output.into_text() else panic("the output is UTF-8")
 }
 
-// Changes one thing somewhere in the tree, or by chance nothing.
-fn disturb(edit tree: Tree, edit rng: Rng) {
-  if tree.children.size > 0 and rng.below(3) > 0 {
-    return disturb(edit tree.children[rng.below(tree.children.size)], edit rng)
-  }
+// Changes one thing somewhere in the content, or by chance nothing.
+fn disturb(edit content: List<Content>, edit rng: Rng) {
+  at = rng.below(content.size + 1)
+  if at == content.size { return content.push(model.random_aside(edit rng)) }
 
-  other = model.random_tree(edit rng, 0)
-  match rng.below(5) {
-    0 => tree.label = other.label
-    1 => tree.attributes = other.attributes
-    2 => tree.refers_to = other.refers_to
-    3 => tree.text = other.text
-    else => tree.children.reverse()
+  match edit content[at] {
+    :element(tree) => {
+      other = model.random_tree(edit rng, Space.all, 0)
+      match rng.below(12) {
+        0 => tree.label = other.label
+        1 => tree.attributes = other.attributes
+        2 => for edit each in tree.attributes { each.names.reverse() }
+        3 => tree.content = other.content
+        4 => tree.content.reverse()
+        else => disturb(edit tree.content, edit rng)
+      }
+    }
+    :text(text) | :comment(text) | :instruction(text) => if rng.below(4) > 0 { text.add("é") }
   }
 }
 
@@ -31,23 +37,23 @@ test "however a document is written, it gets the model's tidy form, which stays 
   seed: u64,
 ) {
   var rng = random.new(seed)
-  tree = model.random_tree(edit rng, 3)
-  expected = `<?xml version="1.0" encoding="UTF-8"?>` + "\n{tree.tidy_form()}\n"
-  expect tidied(tree.messy_form(edit rng)) == expected
+  file = model.random_file(edit rng, 3)
+  expected = file.tidy_form()
+  expect tidied(file.messy_form(edit rng)) == expected
   expect tidied(expected) == expected
 }
 
 test "two documents differ, and tidy differently, just when their trees do" (seed: u64) {
   var rng = random.new(seed)
-  tree = model.random_tree(edit rng, 2)
-  var other = copy tree
-  disturb(edit other, edit rng)
+  file = model.random_file(edit rng, 2)
+  var other = copy file
+  disturb(edit other.content, edit rng)
 
-  left = tree.messy_form(edit rng)
+  left = file.messy_form(edit rng)
   right = other.messy_form(edit rng)
   difference = report.first_difference(Input("L", left, marked()), Input("R", right, marked()))
-  expect (difference is none) == (tree == other)
-  expect (tidied(left) == tidied(right)) == (tree == other)
+  expect (difference is none) == (file.meaning() == other.meaning())
+  expect (tidied(left) == tidied(right)) == (file.meaning() == other.meaning())
 }
 
 test "the check rejects a changed name, a changed value and a broken document" {
