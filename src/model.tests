@@ -191,19 +191,35 @@ fn symbols(text: Str) -> List<Symbol> {
 // These are few, and include tidy prefixes, so that they often hide or pass for each other.
 const nicknames: List<Text> = ["", "p", "q", "é", "ns", "shop", "shop2", "tax", "xsi"]
 
+// There's a place, such as 3:5, for each line of the file's meaning, and then one for its end.
+pub data Messy { source: Text, places: List<Text> }
+
+// This stands where each node starts, until its place has been noted.
+const flag = "\u{1}"
+
 // Writes the file with random prefixes, declarations, attribute order, escapes and line breaks.
-pub fn File.messy_form(self, edit rng: Rng) -> Text {
+pub fn File.messy_form(self, edit rng: Rng) -> Messy {
   var out: Text =
     pick(edit rng, ["", "\n", "<?xml version='1.0'?>", "<!DOCTYPE e SYSTEM 'e.dtd'>\n"])
   for each in @content {
     out.add(each.messy_form(edit rng, Map.of_pairs([("xml", Space.xml)])) + gap(edit rng))
   }
 
-  out.replace("\n", pick(edit rng, ["\n", "\r\n", "\r"]))
+  var places = List<Text>(), line = 1, column = 1
+  for c in (out + flag).char_list() {
+    match c {
+      _ if "{c}" == flag => places.push("{line}:{column}")
+      '\n' => (line, column) = (line + 1, 1)
+      else => column += 1
+    }
+  }
+
+  line_break = pick(edit rng, ["\n", "\r\n", "\r"])
+  Messy { source: out.replace(flag, "").replace("\n", line_break), places }
 }
 
 fn Content.messy_form(self, edit rng: Rng, scope: Map<Text, Space>) -> Text {
-  match self {
+  flag + match self {
     :element(tree) => tree.messy_form(edit rng, scope)
     :text(text) => messy_text(edit rng, text)
     :comment(text) => "<!--{text}-->"
@@ -239,8 +255,8 @@ fn Tree.messy_form(self, edit rng: Rng, outer: Map<Text, Space>) -> Text {
   }
 
   content = @content.map(each => each.messy_form(edit rng, scope)).join("")
-  if content == "" and rng.below(2) == 0 { return "{out}/>" }
-  "{out}>{content}</{tag}{gap(edit rng)}>"
+  if content == "" and rng.below(2) == 0 { return "{out}{flag}/>" }
+  "{out}>{content}{flag}</{tag}{gap(edit rng)}>"
 }
 
 // Declares nicknames at random until the tag can be written, and then perhaps some more.

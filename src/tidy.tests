@@ -39,7 +39,7 @@ test "however a document is written, it gets the model's tidy form, which stays 
   var rng = random.new(seed)
   file = model.random_file(edit rng, 3)
   expected = file.tidy_form()
-  expect tidied(file.messy_form(edit rng)) == expected
+  expect tidied(file.messy_form(edit rng).source) == expected
   expect tidied(expected) == expected
 }
 
@@ -49,11 +49,33 @@ test "two documents differ, and tidy differently, just when their trees do" (see
   var other = copy file
   disturb(edit other.content, edit rng)
 
-  left = file.messy_form(edit rng)
-  right = other.messy_form(edit rng)
+  left = file.messy_form(edit rng).source
+  right = other.messy_form(edit rng).source
   difference = report.first_difference(Input("L", left, marked()), Input("R", right, marked()))
   expect (difference is none) == (file.meaning() == other.meaning())
   expect (tidied(left) == tidied(right)) == (file.meaning() == other.meaning())
+}
+
+test "a report points to where each file first says something else" (seed: u64) {
+  var rng = random.new(seed)
+  file = model.random_file(edit rng, 2)
+  var other = copy file
+  while other.meaning() == file.meaning() or rng.below(2) == 0 {
+    disturb(edit other.content, edit rng)
+  }
+
+  var first = 0
+  while file.meaning().get(first) == other.meaning().get(first) { first += 1 }
+
+  left = file.messy_form(edit rng)
+  right = other.messy_form(edit rng)
+  difference = try report.first_difference(
+    Input("L", left.source, marked()),
+    Input("R", right.source, marked()),
+  )
+
+  expect difference.lines()[1..].map(line => "{line.words().first() else ""}")
+    == ["L:{left.places[first]}:", "R:{right.places[first]}:"]
 }
 
 test "the check rejects a changed name, a changed value and a broken document" {
