@@ -2,7 +2,7 @@
 """Checks the built program against Python's expat, a parser that shares none of our beliefs.
 
 Each input is a sample with a few random edits. Both must accept it or both refuse it, and expat
-must find the same content in the tidy form as in the input.
+must find the same content in the tidy form as in the input, with just the declarations it needs.
 """
 import codecs
 import os
@@ -10,7 +10,9 @@ import random
 import re
 import subprocess
 import sys
+from collections import namedtuple
 from xml.parsers import expat
+from xml.sax.saxutils import quoteattr
 
 RUNS = int(sys.argv[1]) if len(sys.argv) > 1 else 2000
 
@@ -24,6 +26,23 @@ PIECES = list("<>/&;#:='\"!?-[] \t\r\nxpqe1é\x01\x85\u2028") + [
     "", "]]>", "<e>", "</e>", "<e/>", "<!--", "-->", "xml", "xmlns", " xmlns:p=''", " x=''",
     " xmlns:q='urn:b'", " xmlns='urn:c'", "&#0;", "&#x20;", "&apos;", "<![CDATA[", "p:",
 ]
+
+MARKED_SAMPLE = """<r xmlns:p="urn:a" xmlns:q="urn:b" t="p:x y xml:z" u="q:x">
+ <e xmlns="urn:c" t=" x&#9;q:é "><e xmlns="" xmlns:q="urn:d" t="x q:x"/></e>
+ <q:e xmlns:x="urn:e" p:u="x:p" u="x:p"><e p:u="x:p" t=""/></q:e>
+ <e><p:e xmlns:x="urn:f"><e t="x:e"/><e t="x:q"/></p:e></e>
+</r>"""
+
+# Expat writes a name as its namespace and its local name, with this between them.
+SEPARATOR = "\x02"
+XML = "http://www.w3.org/XML/1998/namespace"
+
+MARKS = ["--names", "t", "--names", "{urn:b}e@{urn:a}u"]
+
+
+def is_marked(element, attribute):
+    return attribute == "t" or (element, attribute) == (f"urn:b{SEPARATOR}e", f"urn:a{SEPARATOR}u")
+
 
 PROLOGS = [
     """<?xml version="1.0" encoding="UTF-8" standalone='yes'?>\n""",
@@ -39,8 +58,11 @@ PROLOG_PIECES = PIECES + list("{}%._08") + [
 
 ENCODINGS = {
     "utf-8": "UTF-8", "utf8": "UTF-8", "us-ascii": "US-ASCII", "ascii": "US-ASCII",
-    "iso-8859-1": "ISO-8859-1", "latin1": "ISO-8859-1", "windows-1252": "cp1252", "cp1252": "cp1252",
+    "iso-8859-1": "ISO-8859-1", "latin1": "ISO-8859-1",
+    "windows-1252": "cp1252", "cp1252": "cp1252",
 }
+
+Document = namedtuple("Document", "content declarations users")
 
 
 class Refused(Exception):
@@ -60,9 +82,49 @@ def encoding_of(data):
     return ENCODINGS[name]
 
 
-def content(data):
-    """Returns what expat finds in a document, or None if it's to be refused."""
-    events = []
+def resolve(word, scope):
+    """Expat knows nothing of names in values, so it's asked about an element with this name."""
+    found = []
+    parser = expat.ParserCreate(namespace_separator=SEPARATOR)
+    parser.StartElementHandler = lambda name, _: found.append(name)
+    declarations = "".join(
+        f" xmlns{':' + prefix if prefix else ''}={quoteattr(namespace or '')}"
+        for prefix, namespace in scope.items()
+    )
+    if re.search("[<>/]", word):
+        raise Refused
+    parser.Parse(f"<{word}{declarations}/>", True)
+    return found[0]
+
+
+def read(data):
+    """Returns what expat finds in a document, or None if it's to be refused.
+
+    That's its content, its declarations, and the elements that use each namespace. An element is
+    given by its path: the indexes in the content of the starts around it, and then of its own.
+    """
+    events, declarations, users = [], [], {}
+    path, scopes, pending = [], [{}], {}
+
+    def start(name, attributes):
+        path.append(len(events))
+        scopes.append(scopes[-1] | pending)
+        declarations.extend((prefix, namespace, path[:]) for prefix, namespace in pending.items())
+        pending.clear()
+        names = [name, *attributes]
+        for attribute, value in attributes.items():
+            if is_marked(name, attribute):
+                words = re.findall(r"[^ \t\r\n]+", value)
+                attributes[attribute] = [resolve(word, scopes[-1]) for word in words]
+                names += attributes[attribute]
+        for each in names:
+            users.setdefault(each.rpartition(SEPARATOR)[0], []).append(path[:])
+        events.append(("start", name, attributes))
+
+    def end(name):
+        path.pop()
+        scopes.pop()
+        events.append(("end", name))
 
     def add_text(text):
         if events[-1][0] == "text":
@@ -81,30 +143,51 @@ def content(data):
             raise Refused
 
     try:
-        parser = expat.ParserCreate(encoding_of(data), namespace_separator="\x02")
+        parser = expat.ParserCreate(encoding_of(data), namespace_separator=SEPARATOR)
         parser.XmlDeclHandler = check_declaration
         parser.StartDoctypeDeclHandler = check_doctype
-        parser.StartElementHandler = lambda *parts: events.append(("start", *parts))
-        parser.EndElementHandler = lambda name: events.append(("end", name))
+        parser.StartNamespaceDeclHandler = pending.__setitem__
+        parser.StartElementHandler = start
+        parser.EndElementHandler = end
         parser.CharacterDataHandler = add_text
         parser.CommentHandler = lambda text: events.append(("comment", text))
         parser.ProcessingInstructionHandler = lambda *parts: events.append(("instruction", parts))
         parser.Parse(data, True)
     except (expat.ExpatError, Refused):
         return None
-    return events
+    return Document(events, declarations, users)
+
+
+def check_declarations(document):
+    """Each namespace that's used is declared once, where its users' paths part. No other is."""
+    homes = [
+        (namespace, os.path.commonprefix(paths))
+        for namespace, paths in document.users.items()
+        if namespace not in ["", XML]
+    ]
+    assert sorted(each[1:] for each in document.declarations) == sorted(homes), document
+    prefixes = {each[0] for each in document.declarations}
+    assert None not in prefixes and len(prefixes) == len(homes), document
+
+
+def tidy(data):
+    return subprocess.run([os.environ["PROGRAM"], "tidy", *MARKS], input=data, capture_output=True)
 
 
 def check(data):
     """Returns whether the document is well formed."""
-    expected = content(data)
-    run = subprocess.run([os.environ["PROGRAM"], "tidy"], input=data, capture_output=True)
+    expected = read(data)
+    run = tidy(data)
     if expected is None:
         assert (run.returncode, run.stdout) == (2, b""), (data, run)
         assert re.fullmatch(rb"xmltidy: standard input:\d+:\d+: .+\n", run.stderr), (data, run)
-    else:
-        assert run.returncode == 0 and content(run.stdout) == expected, (data, run)
-    return expected is not None
+        return False
+
+    tidied = read(run.stdout)
+    assert run.returncode == 0 and tidied and tidied.content == expected.content, (data, run)
+    check_declarations(tidied)
+    assert tidy(run.stdout).stdout == run.stdout, (data, run)
+    return True
 
 
 def edited(rng, text, pieces, count):
@@ -117,7 +200,7 @@ def edited(rng, text, pieces, count):
 def check_many(make):
     rng = random.Random(1)
     accepted = sum(check(make(rng).encode()) for _ in range(RUNS))
-    assert RUNS / 10 < accepted < RUNS * 9 / 10, f"{accepted} of {RUNS} is too lopsided to show much"
+    assert RUNS / 10 < accepted < RUNS * 9 / 10, f"{accepted} of {RUNS} is too lopsided"
 
 
 def with_edited_prolog(rng):
@@ -138,4 +221,5 @@ for byte in range(0x80):
         check(codecs.BOM_UTF8 + b"<?xml version='1.0' encoding='%s'?><r/>" % name)
 
 check_many(lambda rng: edited(rng, SAMPLE, PIECES, rng.randint(1, 3)))
+check_many(lambda rng: edited(rng, MARKED_SAMPLE, PIECES, rng.randint(1, 2)))
 check_many(with_edited_prolog)
