@@ -20,6 +20,17 @@ test "UTF-8 and UTF-16 are recognized, with a byte-order mark or without" {
   expect outcome(utf_16(marked.to_utf16(), each(true, false))) == text
 }
 
+test "the first and last pairs of surrogates, and the units beside them, are decoded" {
+  units: List<u16> = [0x3C, 0xD7FF, 0xD800, 0xDC00, 0xDBFF, 0xDFFF, 0xE000]
+  expect outcome(utf_16(units, each(true, false))) == "<\u{D7FF}\u{10000}\u{10FFFF}\u{E000}"
+}
+
+test "an encoding's short name means the same as its full one" {
+  (name, ending) = each(("utf8", "\u{80}"), ("Latin1", "Â\u{80}"), ("cp1252", "Â€"))
+  expect outcome(declaration(name) + "\u{80}") == declaration(name) + ending
+  expect outcome(declaration("ascii") + "\n\u{80}") == "2:1: this isn't valid US-ASCII"
+}
+
 test "a declaration chooses among the other encodings" {
   (name, ending) = each(("ISO-8859-1", "\u{80}\u{9F}é"), ("Windows-1252", "€Ÿé"))
   expect outcome(concat([declaration(name), [0x80, 0x9F, 0xE9]])) == declaration(name) + ending

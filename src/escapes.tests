@@ -25,6 +25,11 @@ test "a reference to a character that XML forbids is refused" {
   expect reference("&#{number};") fails scan.ParseError { offset: 0, .. }
 }
 
+test "the first and last of each range of allowed characters can be referred to" {
+  code = each(0x9, 0xA, 0xD, 0x20, 0xD7FF, 0xE000, 0xFFFD, 0x10000, 0x10FFFF)
+  expect Int(reference("&#{code};")) == code
+}
+
 test "text and attribute values each have one escaped form" {
   text = "&<>\"'\t\n\ré"
   expect written(text, :content) == "&amp;&lt;&gt;\"'\t\n&#xD;é"

@@ -87,6 +87,22 @@ test "diff is silent for the same document, and exits with 1 for another" with s
   })
 }
 
+test "diff compares the marked names of both files by what they mean" with scenarios {
+  with_tool(() => {
+    scenarios.write_file("p.xml", `<a xmlns:p="urn:tax" x="p:rate"/>`)
+    expect run_command("diff -n x p.xml -", input: `<a xmlns:q="urn:tax" x="q:rate"/>`)
+      == CommandResult {}
+    report = """
+      /a: the attribute x differs
+        p.xml:1:1: \{urn:tax}rate
+        standard input:1:1: \{urn:shop}rate
+
+      """
+    expect run_command("diff -n x p.xml -", input: `<a xmlns:p="urn:shop" x="p:rate"/>`)
+      == CommandResult { exit_code: 1, stdout: report }
+  })
+}
+
 test "diff gives no verdict unless both documents can be read" with scenarios {
   with_tool(() => {
     expect run_command("diff order.xml broken.xml")

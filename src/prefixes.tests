@@ -16,6 +16,25 @@ test "a prefix is customary, or else the last telling word of the address" {
   expect choose([namespace]).get(namespace) == prefix
 }
 
+// A change to either of these lists would change the tidy form of files that people have saved.
+test "each customary prefix goes with its address" {
+  (namespace, prefix) = each(
+    ("http://www.w3.org/2001/XMLSchema", "xs"),
+    ("http://www.w3.org/1999/XSL/Transform", "xsl"),
+    ("http://www.w3.org/2000/09/xmldsig#", "ds"),
+    ("http://purl.org/dc/elements/1.1/", "dc"),
+    ("http://www.w3.org/1999/02/22-rdf-syntax-ns#", "rdf"),
+    ("http://schemas.xmlsoap.org/soap/envelope/", "soap"),
+    ("http://www.w3.org/2003/05/soap-envelope", "soap12"),
+  )
+  expect choose([namespace]).get(namespace) == prefix
+}
+
+test "no filler word becomes a prefix" {
+  namespace = "acme/http/https/urn/www/com/org/net/xsd/schema/schemas/namespace/namespaces/version"
+  expect choose([namespace]).get(namespace) == "acme"
+}
+
 test "namespaces that want the same word are numbered in order of address" {
   expect choose(["urn:shop:3", "urn:shop:1", "urn:stock", "urn:shop:2"]).into_list() == [
     ("urn:shop:1", "shop"),

@@ -26,6 +26,15 @@ test "only the first difference is reported" {
     == `/a/b[2]: the attribute x differs | L:1:8: "1" | R:1:8: "2"`
 }
 
+test "a long text or value is quoted around its difference" {
+  same = "a".repeat(100)
+  shown = "...\"{"a".repeat(20)}"
+  expect compared("<a>{same}1</a>", "<a>{same}2</a>")
+    == "/a: the content differs | L:1:4: text {shown}1\" | R:1:4: text {shown}2\""
+  expect compared("<a x='{same}1'/>", "<a x='{same}2'/>")
+    == "/a: the attribute x differs | L:1:1: {shown}1\" | R:1:1: {shown}2\""
+}
+
 test "each side is described by what it has there" {
   expect compared(`<a ref=""/>`, "<a/>")
     == "/a: the attribute ref differs | L:1:1: no names | R:1:1: no such attribute"

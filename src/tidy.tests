@@ -84,6 +84,14 @@ test "the check rejects a changed name, a changed value and a broken document" {
   expect not says(each(`<a x="2"/>`, `<a xmlns="1" x="3"/>`, `<p:a x="2"/>`, ""), nodes, [])
 }
 
+test "the check rejects a changed text, comment, instruction or marked name" {
+  source = "<e xmlns:p='urn:tax' a='p:rate'>text<!--comment--><?go now?></e>"
+  nodes = reader.read(source, marked()).nodes
+  expect says(source, nodes, marked())
+  changed = source.replace(each("text", "comment", "go", "now", "tax", "rate"), "other")
+  expect not says(changed, nodes, marked())
+}
+
 test "the check rejects an extra node and a missing one" {
   expect not says("<a/><!---->", reader.read("<a/>").nodes, [])
   expect not says("<a/>", reader.read("<a/><!---->").nodes, [])

@@ -36,3 +36,10 @@ echo '<p:a xmlns:p="urn:shop" x="1" y="3"/>' > b.xml
 expect_exit 0 "$PROGRAM" diff a.xml expected
 expect_exit 1 "$PROGRAM" diff a.xml b.xml
 expect_text out '/a: the attribute y differs'
+
+# A script mustn't take a wrong command line for a verdict, or lost output for a success.
+expect_exit 2 "$PROGRAM" diff a.xml
+if [ -c /dev/full ]; then
+  expect_exit 2 sh -c '"$PROGRAM" tidy a.xml > /dev/full'
+  expect_text err 'the output is incomplete'
+fi
