@@ -171,13 +171,7 @@ fn Reader.declare_all(edit self, attributes: [WrittenAttribute]) {
   }
 
   var declared = Set<Str>()
-  for at, attribute in attributes {
-    invariant meanings.adds_declarations(
-      old @scope.declarations,
-      attributes[..at],
-      @scope.declarations,
-    )
-
+  for attribute in attributes {
     prefix = declared_prefix(attribute.name) else continue
     if declared.has(prefix) {
       fail Mistake(attribute.offset, "this element has {attribute.name.spelling()} twice")

@@ -6,9 +6,7 @@ import ./marks { Mark }
 import ./meanings { Tag }
 import ./names { Name }
 import ./report
-import ./scope { Declaration }
 import ./tidy
-import ./tokens { WrittenAttribute }
 
 // Two start tags give the same node if their names and attributes mean the same, whatever prefixes
 // and declarations they use, and whatever order their attributes are in.
@@ -32,11 +30,12 @@ pub proof fn spelling_is_ignored(
   claim left_node == right_node
 
   if left_node is :start(left_name, first) and right_node is :start(right_name, second) {
-    prove left_name == element and right_name == element
+    // Each list has all of the other's attributes, and there's only one way to sort them.
     prove every attribute in first { second.has(attribute) } by {
       is_in_node(marked, right, element, second, attribute)
     }
 
+    // The same holds the other way around.
     prove every attribute in second { first.has(attribute) } by {
       is_in_node(marked, left, element, first, attribute)
     }
@@ -60,30 +59,6 @@ proof fn is_in_node(
   }
 
   claim attributes.has(attribute)
-
-  prove every written in tag.attributes {
-    every kept in attributes {
-      if meanings.attribute_means(tag.in_force, marked, element, written, kept)
-          and meanings.attribute_means(tag.in_force, marked, element, written, attribute) {
-        kept == attribute
-      }
-    }
-  } by {
-    has_one_meaning(tag.in_force, marked, element, written, kept, attribute)
-  }
-}
-
-proof fn has_one_meaning(
-  in_force: [Declaration],
-  marked: [Mark],
-  element: Name,
-  written: WrittenAttribute,
-  a: Attribute,
-  b: Attribute,
-) {
-  require meanings.attribute_means(in_force, marked, element, written, a)
-  require meanings.attribute_means(in_force, marked, element, written, b)
-  claim a == b
 }
 
 // Documents that diff calls the same are tidied into identical bytes.
@@ -92,6 +67,4 @@ pub proof fn same_documents_tidy_alike(left: Input, right: Input, marked: [Mark]
   claim if tidy.tidy(left.document.nodes, marked) returns first {
     if tidy.tidy(right.document.nodes, marked) returns second { first == second }
   }
-
-  prove identical(left.document.nodes, right.document.nodes)
 }

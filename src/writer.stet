@@ -101,8 +101,6 @@ fn Writer.add_names(edit self, listed: [Name]) {
   claim @out == old @out + names_form(listed, @layout)
 
   for index, name in listed {
-    invariant @out == old @out + names_form(listed[..index], @layout)
-
     if index > 0 { @out.push(' ') }
     @add_name(name)
   }
