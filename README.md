@@ -23,6 +23,7 @@ success, 1 if `diff` finds a difference, and 2 for a broken document or any othe
 Input is XML 1.0 in UTF-8, UTF-16, US-ASCII, ISO-8859-1 or windows-1252. A DOCTYPE is dropped with
 a warning, or refused if it has declarations of its own. Documents are held in memory: tidying
 100 MB of small elements takes about 3 seconds and 1.3 GB, and comparing two such files 2.1 GB.
+A namespace's address is looked up at each use, so one that's many kilobytes long slows it down.
 
 ## The stable form
 
@@ -56,20 +57,47 @@ prefix look like plain words, and get no warning.
 
 ## How it's checked
 
-Proved:
-- `diff` has a report exactly when the two documents, as they were read, differ. It picks the first
-  node that does.
-- Looking up a prefix gives the innermost of the declarations in force.
-- Each namespace that a prefix is chosen for gets one that no other has.
-- Sorting an element's attributes loses and changes none, and its result doesn't depend on their
-  order. It only refuses them if a name is repeated.
+The proofs start once a file has been decoded and split into tags, texts, comments and
+instructions. They're about runs that finish, and don't rule out a crash.
+
+**Proved of reading** (src/meanings.stet says what names mean):
+- A prefix means what its innermost declaration says. A declaration is in force from its element's
+  start to its end, given that the parser passes on each start and end.
+- A tag that's accepted keeps its name and all of its attributes, and gains none. The default
+  namespace applies to elements and to names in marked values, but not to attributes' names.
+- A value is read as names just if a mark covers it, and otherwise keeps its characters. Its names
+  are resolved in order, and it's only refused for a word that isn't a name or has an undeclared
+  prefix. Which words count as names is only tested.
+- Sorting an element's attributes only refuses them if a name is repeated.
+
+**Proved of the tidy form:**
+- Two tags whose names and attributes mean the same are read alike, whatever their prefixes,
+  declarations and attribute order. Two documents that are read alike come out as identical bytes.
+  That every way to escape a character is read alike is only tested.
+- Each namespace that's used has one prefix, which no other has. Apart from `xml`, it's declared
+  once, on the innermost element that holds all its uses, counting those in marked values.
+- Each start tag has just those declarations, and each name in it has its namespace's prefix.
 - An escaped text or value stands for just the characters that it was made from, and can't be taken
   for markup.
 
-Checked on every run: before `tidy` prints anything, it reads its own output back, and stops unless
-that has the same names, values and text as it read from the input.
+**Proved of the commands:**
+- `diff` has a report exactly when the two documents, as they were read, differ, and only exits with
+  0 if it has none.
+- The report is made for the first node that differs, and has the line and column where the parser
+  says that node starts. The search of two sorted lists of attributes finds the first that differs.
+  The report's path and its wording of each side are only tested.
+- If decoding or reading refuses a document, the command fails and prints nothing on standard
+  output. Otherwise it prints at most one tidy form or one report there.
 
-Only tested: decoding and parsing, where declarations begin and end, which attributes a mark
-covers, where declarations are put, the wording and places in reports, the warnings, and that the
-whole output is identical for equivalent documents. The tests compare with a plain model on random
-spellings of random trees, and with expat on randomly edited documents.
+**Checked on every run:** before `tidy` prints anything, it reads its own output back, and stops
+unless that has the same names, values, text, comments and instructions as it read from the input.
+That's what covers the output beyond its start tags. It uses the same parser for both.
+
+**Only tested:** decoding and parsing, which documents are accepted and refused, the places of nodes
+and mistakes, reading `--names`, which word a prefix gets, the warnings, that tidying twice changes
+nothing, and speed.
+- A plain model gives the exact output, and the place of the first difference, for random spellings
+  of random documents. They have clashing prefixes, `xml:` names, comments, instructions and marks.
+- Expat has to agree on 6,000 randomly edited documents and prologs: on which are refused, on what
+  they say, on the names in marked values, and on where the output's declarations belong.
+- Large documents are long, deep, wide or full of warnings.
