@@ -35,6 +35,12 @@ test "a long text or value is quoted around its difference" {
     == "/a: the attribute x differs | L:1:1: {shown}1\" | R:1:1: {shown}2\""
 }
 
+test "a long list of names is shown around its difference" {
+  same = "a ".repeat(100)
+  expect compared("<r ref='{same}b {same}'/>", "<r ref='{same}c {same}'/>")
+    == "/r: the attribute ref differs | L:1:1: ... a a b a a ... | R:1:1: ... a a c a a ..."
+}
+
 test "each side is described by what it has there" {
   expect compared(`<a ref=""/>`, "<a/>")
     == "/a: the attribute ref differs | L:1:1: no names | R:1:1: no such attribute"

@@ -13,6 +13,13 @@ test "an unmarked value that holds a prefixed name gets one warning, which says 
     == `{1}x seems to hold a name, which isn't rewritten without --names {1}x`
 }
 
+test "a very long address is cut short" {
+  shown = "é".repeat(500)
+  (address, mark) = each((shown, "\{{shown}}x"), (shown + "é", "\{{shown}...}x"))
+  expect warnings_for("<a xmlns:q='{address}' q:x='p:b'/>")
+    == "{mark} seems to hold a name, which isn't rewritten without --names {mark}"
+}
+
 test "an unmarked xsi:type gets a warning even with no prefix" {
   expect warnings_for(`<a xmlns="2" i:type="b"/>`)
     == "xsi:type seems to hold a name, which isn't rewritten without --names xsi:type"
