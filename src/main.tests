@@ -123,3 +123,32 @@ test "warnings go to standard error, and don't stop the command" with scenarios 
       == CommandResult { stdout: header + "<a x=\"p:b\"/>\n", stderr: warnings }
   })
 }
+
+// Each of these uses the prefix p once more for each number that's put in place of the #.
+table Use        | before: Str | repeated: Str     | after: Str {
+  element        | ""          | "<p:e#/>"         | ""
+  attribute      | "<e"        | " p:a#=''"        | "/>"
+  marked_value   | ""          | "<e ref='p:n#'/>" | ""
+  marked_list    | "<e ref='"  | "p:n# "           | "'/>"
+  unmarked_value | "<e"        | " p:a#='p:n'"     | "/>"
+  unmarked_path  | "<e"        | " p:a#='/p:n'"    | "/>"
+  text           | ""          | "<p:e>p:n#</p:e>" | ""
+}
+
+fn Use.document(self, address: Str, count: Size) -> Text {
+  repeats = List.filled_by(count, number => @repeated.replace("#", "{number}"))
+  "<r xmlns:p='{address}'>{@before}{repeats.join("")}{@after}</r>"
+}
+
+test "what's printed stays in proportion, however often a long address is used" with scenarios {
+  use = each(Use.all)
+  command = each("tidy", "diff other.xml")
+  address = "a".repeat(20_000)
+  input = use.document(address, 100)
+  with_tool(() => {
+    scenarios.write_file("other.xml", use.document(address, 101))
+    done = run_command("-n ref {command} -", input: input)
+    expect done.exit_code == if command == "tidy" { 0 } else { 1 }
+    expect done.stdout.size + done.stderr.size < 20 * input.size
+  })
+}

@@ -41,6 +41,16 @@ test "a long list of names is shown around its difference" {
     == "/r: the attribute ref differs | L:1:1: ... a a b a a ... | R:1:1: ... a a c a a ..."
 }
 
+test "each list shows the names that are within two of its first difference" {
+  before = List.filled_by(each(0..5), number => "b{number}")
+  after = List.filled_by(each(1..5), number => "a{number}")
+  lead: List<Text> = if before.size > 2 { ["..."] + before.last_items(2) } else { before }
+  rest: List<Text> = if after.size > 3 { after.first_items(3) + ["..."] } else { after }
+  shorter = if before.is_empty() { "no names" } else { lead.join(" ") }
+  expect compared("<r ref='{(before + after).join(" ")}'/>", "<r ref='{before.join(" ")}'/>")
+    == "/r: the attribute ref differs | L:1:1: {(lead + rest).join(" ")} | R:1:1: {shorter}"
+}
+
 test "each side is described by what it has there" {
   expect compared(`<a ref=""/>`, "<a/>")
     == "/a: the attribute ref differs | L:1:1: no names | R:1:1: no such attribute"
