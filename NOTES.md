@@ -44,6 +44,7 @@ SPEC.md is a short brief. These are the decisions that its owner is likeliest to
 - `diff` reads both files to the end, so a broken one is an error even if they differ earlier.
 - `diff` gives the line and column where the tag or text starts, and quotes up to 60 characters
   around the difference. Its path has local names, and `[2]` is the second sibling of that name.
-  If several attributes differ, it reports the first in sorted order.
+  If several attributes differ, it reports the first in sorted order. Of a list of names, it shows
+  the first that differs and up to two on each side.
 - Warnings go to standard error and don't change the exit code. Each file gets at most one for each
-  attribute name, and one for all of its text.
+  attribute name, and one for all of its text. An address in a warning is cut to 500 characters.

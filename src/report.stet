@@ -5,6 +5,8 @@ import ./input { Input }
 import ./names { Name }
 import ./quoting
 
+const names_around = 2
+
 // Where the difference is, what it's in, and what each side has there.
 data Difference { path: Text, subject: Text, left: Text, right: Text }
 
@@ -64,8 +66,19 @@ fn show_value(value: Value?, other: Value?) -> Text {
     some(:text(text)) =>
       quoting.excerpt(text, if other is some(:text(other_text)) { other_text } else { "" })
     some(:names([])) => "no names"
-    some(:names(listed)) => listed.map(name => show_name(name)).join(" ")
+    some(:names(listed)) =>
+      show_names(listed, if other is some(:names(other_listed)) { other_listed } else { [] })
   }
+}
+
+// Shows the part of the list that's around its first difference from `other`.
+fn show_names(listed: [Name], other: [Name]) -> Text {
+  at = compare.first_mismatch(listed, other) else panic("only values that differ are shown")
+  start = max(at - names_around, 0)
+  end = min(at + 1 + names_around, listed.size)
+  before = if start > 0 { "... " } else { "" }
+  after = if end < listed.size { " ..." } else { "" }
+  before + listed[start..end].map(name => show_name(name)).join(" ") + after
 }
 
 fn show_node(node: read Node?, other: read Node?) -> Text {

@@ -4,6 +4,9 @@ import ./names { Name, WrittenName }
 import ./prefixes { Customary }
 import ./scope { Scope }
 
+// An address that's declared once can be in any number of warnings, so a very long one is cut.
+const max_address_chars = 500
+
 pub data Warning { offset: Size, message: Text }
 
 // There's at most one warning for each attribute name, and one for all text.
@@ -34,7 +37,7 @@ pub fn Warnings.check_unmarked(edit self, name: Name, value: Str, scope: Scope, 
   if @warned_attributes.has(name) { return }
 
   @warned_attributes.add(name)
-  mark = if is_type { "xsi:type" } else { name.expanded() }
+  mark = if is_type { "xsi:type" } else { abridged(name).expanded() }
   message = if value.words().all(word => WrittenName.parse(word) is not none) {
     "{mark} seems to hold a name, which isn't rewritten without --names {mark}"
   } else {
@@ -42,6 +45,11 @@ pub fn Warnings.check_unmarked(edit self, name: Name, value: Str, scope: Scope, 
   }
 
   @found.push(Warning { offset, message })
+}
+
+fn abridged(name: Name) -> Name {
+  shown = name.namespace.first_chars(max_address_chars)
+  if shown.size < name.namespace.size { Name("{shown}...", name.local) } else { name }
 }
 
 // Finds a declared prefix that's followed by a colon and a name, or by XPath's `:*`.
