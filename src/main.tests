@@ -73,6 +73,13 @@ test "--names can be given more than once, before or after the command" with sce
   })
 }
 
+test "an attribute can be marked even if its address has braces" with scenarios {
+  with_tool(() => {
+    expect run_command(`tidy -n {urn:tax:{7}}}x`, input: `<a xmlns:p="urn:tax:{7}" p:x="p:b"/>`)
+      == CommandResult { stdout: header + `<a xmlns:tax="urn:tax:{7}" tax:x="tax:b"/>` + "\n" }
+  })
+}
+
 test "diff is silent for the same document, and exits with 1 for another" with scenarios {
   with_tool(() => {
     expect run_command("diff order.xml -", input: tidy_order) == CommandResult {}
