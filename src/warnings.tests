@@ -13,6 +13,24 @@ test "an unmarked value that holds a prefixed name gets one warning, which says 
     == `{1}x seems to hold a name, which isn't rewritten without --names {1}x`
 }
 
+table Piece     | written: Str {
+  letter        | "é"
+  opening_brace | `{`
+  closing_brace | `}`
+  at_sign       | "@"
+  colon         | ":"
+  space         | " "
+}
+
+type Pieces = List<Piece> where 0 < it.size <= max_address_chars
+
+test "the mark that a warning suggests is accepted, and covers the attribute" (pieces: Pieces) {
+  address = pieces.map(piece => piece.written).join("")
+  warning = warnings_for("<a xmlns:q='{address}' q:x='p:b'/>")
+  expect Mark.parse(try warning.cut_text("--names ").1)
+    == Mark { element: none, attribute: Name(address, "x") }
+}
+
 test "a very long address is cut short" {
   shown = "é".repeat(500)
   (address, mark) = each((shown, "\{{shown}}x"), (shown + "é", "\{{shown}...}x"))
