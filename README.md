@@ -50,6 +50,7 @@ default namespace, as in XML Schema.
 | `xs:element@type`      | `type` on just that element, which is written in the same way |
 
 The customary prefixes are `xml`, `xs`, `xsi`, `xsl`, `ds`, `dc`, `rdf`, `soap` and `soap12`.
+If an address has a `}` in it, write that twice.
 
 **Unmarked values and text are never rewritten,** so a name there loses its declaration. You get a
 warning if one seems to use a declared prefix, and for any unmarked `xsi:type`. Other names with no

@@ -8,7 +8,7 @@ import ./prefixes { Customary }
 pub data Mark { element: Name?, attribute: Name }
 
 // Reads ATTRIBUTE or ELEMENT@ATTRIBUTE. Each is `local`, `{namespace}local`, or has a customary
-// prefix, as `xsi:type` does.
+// prefix, as `xsi:type` does. A } that's part of the namespace is written twice.
 pub fn Mark.parse(text: Str) -> Mark? {
   var input = scan.new(text)
   first = try read_name(edit input)
@@ -22,9 +22,15 @@ pub fn Mark.covers(self, element: Name, attribute: Name) -> Bool {
   @attribute == attribute and (@element is none or @element == element)
 }
 
+// Spells a name as it's written in a mark.
+pub fn spelling(name: Name) -> Text {
+  Name(name.namespace.replace("}", "}}"), name.local).expanded()
+}
+
 fn read_name(edit input: scan.Scanner) -> Name? {
   if input.eat("\{") {
-    namespace = input.eat_until('}')
+    var namespace: Text = input.eat_until('}')
+    while input.eat("}}") { namespace.add("}" + input.eat_until('}')) }
     if not input.eat("}") { return none }
     local = input.eat_until('@')
     return if names.is_local_name(local) { Name(namespace, local) } else { none }

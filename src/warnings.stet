@@ -1,5 +1,6 @@
 // Notices what tidying can't carry over. A prefix in a text or an unmarked value stays as it is,
 // while the declaration that gave it a meaning is renamed or removed.
+import ./marks
 import ./names { Name, WrittenName }
 import ./prefixes { Customary }
 import ./scope { Scope }
@@ -37,7 +38,7 @@ pub fn Warnings.check_unmarked(edit self, name: Name, value: Str, scope: Scope, 
   if @warned_attributes.has(name) { return }
 
   @warned_attributes.add(name)
-  mark = if is_type { "xsi:type" } else { abridged(name).expanded() }
+  mark = if is_type { "xsi:type" } else { marks.spelling(abridged(name)) }
   message = if value.words().all(word => WrittenName.parse(word) is not none) {
     "{mark} seems to hold a name, which isn't rewritten without --names {mark}"
   } else {
