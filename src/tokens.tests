@@ -76,6 +76,13 @@ test "a DOCTYPE may point to a DTD" {
   expect outline("<!--a-->{doctype}<!--b--><r/>") == "!a|DOCTYPE|!b|r|/"
 }
 
+test "comments and instructions between a DOCTYPE's brackets are part of it" {
+  inside = each("<!-- none ]> yet -->", "<?go ]>?>", "\n<!--a--> <?b?><!--c-->\n")
+  expect outline("<!DOCTYPE r [{inside}]><r/>") == "DOCTYPE|r|/"
+  expect outline("<!DOCTYPE r [<!--a--><!ENTITY e 'x'>]><r/>")
+    == "1:22: declarations inside a DOCTYPE aren't supported"
+}
+
 test "a public identifier may have letters, digits and some signs" {
   expect outline("<!DOCTYPE r PUBLIC \"azAZ09 \n-'()+,./:=?;!*#@$_%\" '\{é}'><r/>") == "DOCTYPE|r|/"
 }
