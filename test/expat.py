@@ -49,11 +49,12 @@ PROLOGS = [
     """<?xml version = '1.1' encoding='iso-8859-1' ?><!--c--><!DOCTYPE r>""",
     """<!DOCTYPE p:r PUBLIC "-//A//DTD b 1.0//EN" 'http://a/b.dtd' [ ] ><?p?>""",
     """<?xml version="1.0"?>\r\n<!DOCTYPE r SYSTEM "r.dtd">\r\n""",
+    """<!DOCTYPE r [ <!-- ]> --> <?p ]>?> ]><!--c-->""",
 ]
 
 PROLOG_PIECES = PIECES + list("{}%._08") + [
     " encoding='ascii'", " standalone='no'", " SYSTEM 'x'", "PUBLIC", "[]", "<!DOCTYPE r>",
-    "<!---->", "<?p?>", "<!ENTITY e 'x'>", "<?xml version='1.0'?>",
+    "<!---->", "<?p?>", "<!ENTITY e 'x'>", "<?xml version='1.0'?>", "%e;",
 ]
 
 ENCODINGS = {
@@ -135,23 +136,33 @@ def read(data):
         if not re.fullmatch(r"1\.[0-9]+", version):
             raise Refused
 
-    def check_doctype(name, _system_id, _public_id, has_brackets):
+    def check_inside_doctype(piece):
+        if not piece.isspace() and not piece.startswith(("<!--", "<?")):
+            raise Refused
+
+    def read_outside_doctype():
+        parser.DefaultHandlerExpand = None
+        parser.CommentHandler = lambda text: events.append(("comment", text))
+        parser.ProcessingInstructionHandler = lambda *parts: events.append(("instruction", parts))
+
+    def check_doctype(name, _system_id, _public_id, _has_brackets):
         # Namespaces in XML (rule 16) asks for a qualified name here, but expat lets p:1 through.
         if re.search(r":[-.0-9]", name):
             raise Refused
-        if has_brackets and not re.match(rb"\[\s*\]", data[parser.CurrentByteIndex:]):
-            raise Refused
+        # The default handler gets each piece that has no handler of its own.
+        parser.CommentHandler = parser.ProcessingInstructionHandler = None
+        parser.DefaultHandlerExpand = check_inside_doctype
 
     try:
         parser = expat.ParserCreate(encoding_of(data), namespace_separator=SEPARATOR)
         parser.XmlDeclHandler = check_declaration
         parser.StartDoctypeDeclHandler = check_doctype
+        parser.EndDoctypeDeclHandler = read_outside_doctype
         parser.StartNamespaceDeclHandler = pending.__setitem__
         parser.StartElementHandler = start
         parser.EndElementHandler = end
         parser.CharacterDataHandler = add_text
-        parser.CommentHandler = lambda text: events.append(("comment", text))
-        parser.ProcessingInstructionHandler = lambda *parts: events.append(("instruction", parts))
+        read_outside_doctype()
         parser.Parse(data, True)
     except (expat.ExpatError, Refused):
         return None
