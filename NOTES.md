@@ -39,7 +39,7 @@ SPEC.md is a short brief. These are the decisions that its owner is likeliest to
   name, or whose prefix isn't declared, is an error. A mark that matches nothing isn't.
 - A byte-order mark overrules the declared encoding, and so does a first `<` in UTF-16. The
   declared name still has to be well formed. With none of these, the file is UTF-8.
-- Only white space may stand between a DOCTYPE's brackets. Even a comment there is refused.
+- Comments and instructions between a DOCTYPE's brackets are dropped with it, and aren't compared.
 - A document that says it's XML 1.1 is read as 1.0, as XML 1.0 directs.
 - `diff` reads both files to the end, so a broken one is an error even if they differ earlier.
 - `diff` gives the line and column where the tag or text starts, and quotes up to 60 characters

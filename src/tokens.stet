@@ -109,6 +109,7 @@ fn read_doctype(edit input: scan.Scanner) {
   input.skip_while(spaces)
   if input.eat("[") {
     input.skip_while(spaces)
+    while read_aside(edit input) is not none { input.skip_while(spaces) }
     if not input.eat("]") {
       fail input.error("declarations inside a DOCTYPE aren't supported")
     }
