@@ -61,3 +61,18 @@ test "each side is described by what it has there" {
   expect compared("<a/>", "<a/><!--b-->")
     == `/: the content differs | L:1:5: the end of the document | R:1:5: comment "b"`
 }
+
+test "a difference that can't be seen is spelled out" {
+  code = each("fe0f", "2062", "205f", "3164")
+  expect compared("<a>x</a>", "<a>x&#x{code};</a>")
+    == "/a: the content differs | L:1:4: text \"x\" | R:1:4: text \"x\\u\{{code}}\""
+}
+
+test "so is a hidden character in a path" {
+  expect compared("<a\u{200D}/>", "<a\u{200D}>x</a\u{200D}>").starts_with(`/a\u{200d}: `)
+}
+
+test "a file's name can't add a line to a report, or control the terminal" {
+  report = try first_difference(Input("L\n\u{1B}[2J", "<a/>", []), Input(`R "é\`, "<b/>", []))
+  expect report.lines()[1..] == [`  L\x0a\x1b[2J:1:1: element a`, `  R "é\:1:1: element b`]
+}
