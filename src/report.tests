@@ -1,3 +1,5 @@
+import unicode
+import ./escapes
 import ./marks { Mark }
 
 // Compares two documents in which `ref` is marked. Returns the report's lines, joined by bars.
@@ -75,4 +77,38 @@ test "so is a hidden character in a path" {
 test "a file's name can't add a line to a report, or control the terminal" {
   report = try first_difference(Input("L\n\u{1B}[2J", "<a/>", []), Input(`R "é\`, "<b/>", []))
   expect report.lines()[1..] == [`  L\x0a\x1b[2J:1:1: element a`, `  R "é\:1:1: element b`]
+}
+
+// These are the characters of XML, beyond ASCII, that Unicode says are blank or have no shape.
+fn hidden_chars() -> List<Char> {
+  var hidden = List<Char>()
+  for code in 0x80..0x110000 {
+    c = Char.of(u32(code)) else continue
+    label = unicode.category(c).label
+    is_blank = label is "Cc" | "Cf" | "Zs" | "Zl" | "Zp" or unicode.is_default_ignorable(c)
+    if is_blank and escapes.is_allowed(c) { hidden.push(c) }
+  }
+
+  hidden
+}
+
+test "no hidden character reaches a report, from any part of a document" {
+  for c in hidden_chars() {
+    var contents: List<Text> = [
+      "{c}",
+      "<!--{c}-->",
+      "<?p {c}?>",
+      "<e x='{c}'/>",
+      "<e xmlns='{c}'/>",
+    ]
+    if names.continues_name(c) {
+      contents += ["<e{c}/>", "<e x{c}=''/>", "<e ref='n{c}'/>", "<?p{c}?>"]
+    }
+
+    root = if names.continues_name(c) { "r{c}" } else { "r" }
+    for content in contents {
+      report = compared("<{root}><e/></{root}>", "<{root}>{content}</{root}>")
+      expect report.is_ascii() and report.contains("\\u\{{Int(c).hex(4)}}")
+    }
+  }
 }
