@@ -46,5 +46,7 @@ SPEC.md is a short brief. These are the decisions that its owner is likeliest to
   around the difference. Its path has local names, and `[2]` is the second sibling of that name.
   If several attributes differ, it reports the first in sorted order. Of a list of names, it shows
   the first that differs and up to two on each side.
+- A report spells out a character that's invisible or looks like a space, as in `\u{00a0}`. Control
+  characters in a file's name are escaped too.
 - Warnings go to standard error and don't change the exit code. Each file gets at most one for each
   attribute name, and one for all of its text. An address in a warning is cut to 500 characters.

@@ -1,15 +1,17 @@
 // A document, along with what's needed to point to a place in its file.
+import system
 import ./encoding
 import ./marks { Mark }
 import ./places { Cursor }
 import ./reader { Document }
 
+// The title has its control characters escaped, so that it's safe to print.
 pub type Input { title: Text, source: Text, pub readonly document: Document }
 
 pub fn Input.new(title: Str, bytes: [u8], marks: [Mark]) -> Input {
   source = encoding.decode(bytes)
   document = reader.read(source, marks)
-  Input { title, source, document }
+  Input { title: "{system.unquoted_line(title)}", source, document }
 }
 
 // Returns where a node starts, as in a.xml:3:5. An index past the last node is the file's end.

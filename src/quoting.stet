@@ -1,4 +1,5 @@
 // Shows a document's text in a report, on one line, with nothing in it hidden.
+import unicode
 
 const chars_before = 20
 const max_chars = 60
@@ -31,8 +32,7 @@ pub fn visible(text: Str) -> Text {
 }
 
 fn is_hidden(c: Char) -> Bool {
-  c.is_unsafe_to_print()
-    or Int(c) is 0xA0 | 0xAD | 0x2000..=0x200D | 0x202F | 0x2060 | 0x3000 | 0xFEFF
+  not unicode.is_printable(c) or unicode.is_default_ignorable(c)
 }
 
 test "a long text is cut down to the part around the difference" {

@@ -45,7 +45,7 @@ fn describe(left: [Node], right: [Node], at: Size) -> Difference {
     attribute = compare.first_attribute_difference(left_attributes, right_attributes)
       else panic("starts with the same name can only differ in their attributes")
     return Difference {
-      path: compare.path_after(left[..at + 1]),
+      path: show_path(left[..at + 1]),
       subject: "the attribute {show_name(attribute.name)}",
       left: show_value(attribute.left, attribute.right),
       right: show_value(attribute.right, attribute.left),
@@ -53,12 +53,14 @@ fn describe(left: [Node], right: [Node], at: Size) -> Difference {
   }
 
   Difference {
-    path: compare.path_after(left[..at]),
+    path: show_path(left[..at]),
     subject: "the content",
     left: show_node(left.get(at), right.get(at)),
     right: show_node(right.get(at), left.get(at)),
   }
 }
+
+fn show_path(nodes: [Node]) -> Text { quoting.visible(compare.path_after(nodes)) }
 
 fn show_value(value: Value?, other: Value?) -> Text {
   match value {
