@@ -63,3 +63,8 @@ test "a forbidden character or a wrong encoding is refused" {
   expect outcome(declaration("utf-16"))
     == "1:1: the declaration says utf-16, but the file isn't in it"
 }
+
+test "a mistake in a declaration is placed and quoted by its characters" {
+  expect outcome("<?xml version='1.0’ encoding='UTF-8'?>") == "1:31: expected ?>"
+  expect outcome(declaration("UTF–8")) == `1:1: "UTF–8" isn't a valid name for an encoding`
+}
