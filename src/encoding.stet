@@ -59,8 +59,8 @@ fn detect(bytes: [u8]) -> (Encoding, [u8]) {
 }
 
 fn declared_encoding(bytes: [u8]) -> Encoding {
-  // A declaration is all ASCII, and has no > before its end.
-  head = with_line_feeds(Text.from_latin1(bytes.first_items(bytes.find_or_end('>') + 1)))
+  // A valid declaration is all ASCII, and has no > before its end. A broken one is read as UTF-8.
+  head = with_line_feeds(bytes.first_items(bytes.find_or_end('>') + 1).utf8_lossy())
   var input = scan.new(head)
   name = tokens.read_declaration(edit input) else return :utf_8
   if name.lower_ascii().starts_with("utf-16") {
