@@ -50,6 +50,7 @@ test "each mistake is reported with its place" {
     ("<r a='1/>", "1:6: this value has no closing '"),
     ("<r a='<'/>", "1:7: a < in a value must be &lt;"),
     ("<r>a & b</r>", "1:6: an & that starts no reference must be &amp;"),
+    ("<r>&product.name;</r>", "1:4: the entity &product.name; isn't defined"),
     ("<r>]]></r>", "1:4: a ]]> in text must be ]]&gt;"),
     ("<r><![CDATA[</r>", "1:4: this <![CDATA[ has no closing ]]>"),
     ("<r><!-- a -- b --></r>", "1:4: a comment can't contain --"),
