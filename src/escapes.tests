@@ -1,3 +1,5 @@
+import ./names
+
 fn reference(text: Str) -> Char {
   var input = scan.new(text)
   read_reference(edit input)
@@ -18,6 +20,19 @@ test "every spelling of a character reads as that character" {
 test "a malformed or unknown reference is refused" {
   text = each("&", "&amp", "& ;", "&;", "&nbsp;", "&LT;", "&#;", "&#x;", "&#X41;", "&#-1;", "&#4a;")
   expect reference(text) fails scan.ParseError { offset: 0, .. }
+}
+
+test "an & is called an undefined entity just if a name and a semicolon follow it" (c: Char) {
+  word = each("{c}", "a{c}", "{c}a")
+  if c is '#' | ';' { return }  // These would start a number, or end the name.
+
+  var message = ""
+  _ = reference("&{word};") catch e { message = e.message }
+  if names.is_local_name(word) {
+    expect message == "the entity &{word}; isn't defined"
+  } else {
+    expect message == "an & that starts no reference must be &amp;"
+  }
 }
 
 test "a reference to a character that XML forbids is refused" {
