@@ -1,5 +1,6 @@
 // Escapes in text and in attribute values: every way to read one, and the one way to write it.
 import scan
+import ./names
 
 // Attribute values are always written between double quotes.
 pub type Place = content | attribute
@@ -9,15 +10,13 @@ pub fn is_allowed(c: Char) -> Bool {
   Int(c) is 0x9 | 0xA | 0xD | 0x20..=0xFFFD | 0x10000..=0x10FFFF
 }
 
-const digits_and_letters = ascii_set_where(c => c is '0'..='9' | 'a'..='z' | 'A'..='Z')
-
 // Reads a reference such as `&amp;` or `&#xE9;`, and returns the character that it stands for.
 pub fn read_reference(edit input: scan.Scanner) -> Char {
   start = input.offset()
   is_number = input.eat("&#")
   if not is_number { _ = input.eat("&") }
-  word = input.eat_while(digits_and_letters)
-  if not input.eat(";") {
+  word = input.eat_chars_while(names.continues_name)
+  if not (is_number or names.is_local_name(word)) or not input.eat(";") {
     fail input.error_at(start, "an & that starts no reference must be &amp;")
   }
 
