@@ -89,6 +89,8 @@ instructions. They're about runs that finish, and don't rule out a crash.
   The report's path and its wording of each side are only tested.
 - If decoding or reading refuses a document, the command fails and prints nothing on standard
   output. Otherwise it prints at most one tidy form or one report there.
+- `tidy` only succeeds once it has printed, and `diff` only exits with 1 once it has. They only fail
+  for a bad mark, a file that's unreadable or refused, lost output, or `diff - -`.
 
 **Checked on every run:** before `tidy` prints anything, it reads its own output back, and stops
 unless that has the same names, values, text, comments and instructions as it read from the input.

@@ -55,6 +55,22 @@ fn run(options: Options) -> u8 {
     (result == 0) == report.first_difference returned none
   }
 
+  // A command only succeeds once its answer has been printed, unless that's "no difference".
+  claim if succeeds {
+    match options.command {
+      :tidy(_) => result == 0 and print returned _
+      :diff(_, _) => result == 0 or (result == 1 and print returned _)
+    }
+  }
+
+  // It doesn't give up for any other reason than these.
+  claim if fails {
+    parse_mark failed _
+      or load failed _
+      or print failed _
+      or (options.command is :diff(left, right) and left.file() is none and right.file() is none)
+  }
+
   marks = options.names.map(text => parse_mark(text))
   match options.command {
     :tidy(file) => print(tidy.tidy(load(file, marks).document.nodes, marks))
