@@ -26,9 +26,10 @@ SPEC.md is a short brief. These are the decisions that its owner is likeliest to
 6. A broken document is refused with the place of its mistake, and none of it is printed.
 
 ## Other rules that a user would notice
-- A telling word is a run of three or more ASCII letters, in lower case and cut to twelve. Words
-  such as `http`, `com` and `schema`, customary prefixes, and words that start with `xml` don't
-  count. An address with none gets `ns`.
+- An address is split into words at each ASCII character that isn't a letter. Each is put in lower
+  case and cut to twelve bytes, and is telling if that leaves three or more ASCII letters and
+  nothing else. So `bücher` isn't. Nor are words such as `http`, `com` and `schema`, customary
+  prefixes, or words that start with `xml`. An address with none gets `ns`.
 - If several namespaces want the same prefix, the address that sorts first gets it, and the others
   add 2, 3 and so on.
 - Addresses are compared character by character, so `http://a/` and `HTTP://a` are two namespaces.

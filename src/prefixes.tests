@@ -11,6 +11,8 @@ test "a prefix is customary, or else the last telling word of the address" {
     ("urn:acme:xmlns", "acme"),
     ("urn:acme:xsi", "acme"),
     ("urn:acme:größe", "acme"),
+    ("urn:acme:bücher", "acme"),
+    ("urn:acme:rechnungsempfänger", "rechnungsemp"),
     ("urn:x:1", "ns"),
   )
   expect choose([namespace]).get(namespace) == prefix
