@@ -12,6 +12,16 @@ SPEC.md is a short brief. These are the decisions that its owner is likeliest to
   DOCTYPE that only points to one is dropped, and that DTD is never read. A DOCTYPE with
   declarations of its own is refused, since they can change what the document says.
 - **Is `xsi:type` a name even if nobody marks it?** No. Only what the user marks is rewritten.
+- **Should prefixes in paths, and lists of bare prefixes, be rewritten?** A mark only covers a list
+  of names. So tidying breaks XSLT's `select="p:a/p:b"`, with a warning, and Office's
+  `mc:Ignorable="w14"`, with none. The alternative is a new kind of mark for each.
+- **Should `diff` exit with 0 after a warning?** It does, even if an unmarked `type="p:T"` has a
+  different `p` in each file, or the files point to different DTDs. A script that only reads the
+  exit code would miss that. The alternative is to exit with 2.
+- **May a very long address be refused?** None is, and the time taken grows with its length times
+  its uses. So a hostile file of 1 MB can take minutes. A limit of 8 KB would bring that down to
+  seconds, but refuse well-formed XML. Without one, names would have to hold a namespace's number
+  in place of its address, which changes most of the code and claims.
 
 ## Rules that must always hold
 1. Tidying never changes what my document says. Every element and attribute keeps its namespace
@@ -33,6 +43,8 @@ SPEC.md is a short brief. These are the decisions that its owner is likeliest to
 - If several namespaces want the same prefix, the address that sorts first gets it, and the others
   add 2, 3 and so on.
 - Addresses are compared character by character, so `http://a/` and `HTTP://a` are two namespaces.
+- So are names, values and text. An `é` differs from an `e` with a combining accent, though they
+  look alike in a report.
 - Declarations come before attributes, in order of address. `xml` is never declared.
 - An empty element is written `<a/>`. Outside the root, white space is dropped, and each comment or
   instruction gets its own line.

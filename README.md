@@ -23,7 +23,8 @@ success, 1 if `diff` finds a difference, and 2 for a broken document or any othe
 Input is XML 1.0 in UTF-8, UTF-16, US-ASCII, ISO-8859-1 or windows-1252. A DOCTYPE is dropped with
 a warning, or refused if it has declarations of its own. Documents are held in memory: tidying
 100 MB of small elements takes about 3 seconds and 1.3 GB, and comparing two such files 2.1 GB.
-A namespace's address is looked up at each use, so one that's many kilobytes long slows it down.
+A namespace's address is compared at each use, so give a file that you don't trust a time limit. One
+of 1 MB, with a 500 KB address on 50,000 attributes, takes two minutes.
 
 ## The stable form
 
@@ -54,12 +55,15 @@ If an address has a `}` in it, write that twice.
 
 **Unmarked values and text are never rewritten,** so a name there loses its declaration. You get a
 warning if one seems to use a declared prefix, and for any unmarked `xsi:type`. Other names with no
-prefix look like plain words, and get no warning.
+prefix look like plain words, and get no warning. Nor does a prefix that stands alone, as in
+`mc:Ignorable="w14"`.
 
 ## How it's checked
 
 The proofs start once a file has been decoded and split into tags, texts, comments and
-instructions. They're about runs that finish, and don't rule out a crash.
+instructions. They're about runs that finish, and don't rule out a crash. Some of what joins the
+proved steps is only tested: that a command reads the files and uses the marks that it was given,
+that every node that's read is kept, and that printing writes all of its bytes.
 
 **Proved of reading** (src/meanings.stet says what names mean):
 - A prefix means what its innermost declaration says. A declaration is in force from its element's
@@ -94,7 +98,8 @@ instructions. They're about runs that finish, and don't rule out a crash.
 
 **Checked on every run:** before `tidy` prints anything, it reads its own output back, and stops
 unless that has the same names, values, text, comments and instructions as it read from the input.
-That's what covers the output beyond its start tags. It uses the same parser for both.
+That's what covers the output beyond its start tags. It uses the same parser for both, and the check
+itself is only tested.
 
 **Only tested:** decoding and parsing, which documents are accepted and refused, the places of nodes
 and mistakes, reading `--names`, which word a prefix gets, the warnings, that tidying twice changes
