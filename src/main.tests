@@ -119,6 +119,81 @@ test "diff gives no verdict unless both documents can be read" with scenarios {
   })
 }
 
+// Compares two documents. Of standard error, it keeps just what follows the warnings.
+fn diff(left: Str, right: Str) -> CommandResult {
+  scenarios.write_file("a.xml", left)
+  scenarios.write_file("b.xml", right)
+  done = run_command("diff a.xml b.xml")
+  messages = done.stderr.lines().filter(line => not line.contains(": warning: "))
+  CommandResult { ..done, stderr: messages.map(line => "{line}\n").join("") }
+}
+
+fn cant_tell(why: Str) -> CommandResult { trouble("can't tell whether the files differ: {why}") }
+
+const declare_xsi = `xmlns:xsi="http://www.w3.org/2001/XMLSchema-instance"`
+const xsi_type = `the attribute {http://www.w3.org/2001/XMLSchema-instance}type`
+
+test "diff can't tell if an unmarked value's prefix has two meanings" with scenarios {
+  with_tool(() => {
+    expect diff(
+      "<r {declare_xsi} xmlns:p='urn:a' xsi:type='p:T'/>",
+      "<r {declare_xsi} xmlns:p='urn:b' xsi:type='p:T'/>",
+    )
+      == cant_tell(
+        xsi_type
+          + ` seems to use the prefix p, which is "urn:a" at a.xml:1:1 and "urn:b" at b.xml:1:1`
+      )
+  })
+}
+
+test "every prefix in every text counts, even if it got no warning" with scenarios {
+  with_tool(() => {
+    expect diff(
+      `<r xmlns:p="urn:a" xmlns:q="urn:b"><c>p:T</c><c>p:U/q:V</c></r>`,
+      `<r xmlns:p="urn:a" xmlns:q="urn:b"><c>p:T</c><c xmlns:q="urn:c">p:U/q:V</c></r>`,
+    )
+      == cant_tell(
+        `the text seems to use the prefix q, which is "urn:b" at a.xml:1:49 and "urn:c" at b.xml:1:65`
+      )
+  })
+}
+
+test "an xsi:type with no prefix uses the default namespace, or the lack of one" with scenarios {
+  with_tool(() => {
+    expect diff(
+      "<s:r xmlns:s='urn:shop' {declare_xsi} xmlns='urn:a' xsi:type='T'/>",
+      "<s:r xmlns:s='urn:shop' {declare_xsi} xsi:type='T'/>",
+    )
+      == cant_tell(
+        "{xsi_type} seems to use the default namespace, "
+          + `which is "urn:a" at a.xml:1:1 and none at b.xml:1:1`
+      )
+  })
+}
+
+test "a prefix that's unused, or that only one file declares, only gets a warning" with scenarios {
+  with_tool(() => {
+    expect diff(
+      `<r xmlns:p="urn:a" xmlns:urn="urn:shop" xmlns:z="urn:y" k="p:T">urn:uuid:7</r>`,
+      `<r xmlns:p="urn:a" xmlns:z="urn:z" k="p:T">urn:uuid:7</r>`,
+    ) == CommandResult {}
+    expect run_command("diff a.xml b.xml").stderr.contains("warning")
+  })
+}
+
+test "a real difference is reported, even after a prefix with two meanings" with scenarios {
+  with_tool(() => {
+    expect diff(
+      "<r xmlns:p='urn:a' k='p:T'>\n<c n='1'/></r>",
+      "<r xmlns:p='urn:b' k='p:T'>\n<c n='2'/></r>",
+    )
+      == CommandResult {
+        exit_code: 1,
+        stdout: "/r/c: the attribute n differs\n  a.xml:2:1: \"1\"\n  b.xml:2:1: \"2\"\n",
+      }
+  })
+}
+
 test "warnings go to standard error, and don't stop the command" with scenarios {
   with_tool(() => {
     warnings = """
