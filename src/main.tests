@@ -1,5 +1,7 @@
 // These tests run the real main on a simulated machine.
+import random
 import server/scenarios { CommandResult, run_command, start_command }
+import ./prefix_model
 
 const header = `<?xml version="1.0" encoding="UTF-8"?>` + "\n"
 
@@ -191,6 +193,24 @@ test "a real difference is reported, even after a prefix with two meanings" with
         exit_code: 1,
         stdout: "/r/c: the attribute n differs\n  a.xml:2:1: \"1\"\n  b.xml:2:1: \"2\"\n",
       }
+  })
+}
+
+test "diff only exits with 0 if each prefix that seems to be used has one meaning" (seed: u64)
+    with scenarios {
+  with_tool(() => {
+    var rng = random.new(seed)
+    for _ in 0..20 {
+      pair = prefix_model.random_pair(edit rng)
+      left = pair.left.source
+      expect diff(left, pair.right.source) == match pair.first_doubt {
+        some(why) => cant_tell(why)
+        none => CommandResult {}
+      }
+
+      expect diff(left, left) == CommandResult {}
+      expect diff(left, pair.right.source + "<!---->").exit_code == 1
+    }
   })
 }
 
