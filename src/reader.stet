@@ -1,6 +1,7 @@
 // Reads a document, and resolves every name in it, as Namespaces in XML 1.0 says.
 import scan
 import ./document { Attribute, Node }
+import ./history { History }
 import ./marks { Mark }
 import ./meanings { Tag }
 import ./names { Name, Namespace, WrittenName }
@@ -11,6 +12,7 @@ import ./warnings { Warnings }
 pub type Document {
   pub readonly nodes: List<Node>,
   pub readonly offsets: List<Size>,  // This is where each node starts in the source.
+  pub readonly history: History,
   pub readonly warnings: Warnings,
 }
   claim @offsets.size == @nodes.size
@@ -27,26 +29,32 @@ type Reader {
   claim @no_namespace.is_empty()
 
 pub fn read(source: Str, marks: [Mark] = []) -> Document {
-  var nodes = List<Node>(), offsets = List<Size>()
-  noticed = each_node(source, marks, (take node, offset) => {
+  var nodes = List<Node>(), offsets = List<Size>(), history = History()
+  noticed = each_node(source, marks, (take node, offset, in_force) => {
     invariant offsets.size == nodes.size
 
+    history.record(nodes.size, in_force)
     nodes.push(node)
     offsets.push(offset)
   })
 
-  Document { nodes, offsets, warnings: noticed }
+  Document { nodes, offsets, history, warnings: noticed }
 }
 
-// Passes each node to `handle`, with its offset, and keeps none of them.
-pub fn each_node<E>(source: Str, marks: [Mark], handle: fn(take Node, Size) fails E) -> Warnings {
+// Passes each node to `handle`, with its offset and the declarations in force just after it, and
+// keeps none of them.
+pub fn each_node<E>(
+  source: Str,
+  marks: [Mark],
+  handle: fn(take Node, Size, [Declaration]) fails E,
+) -> Warnings {
   var reader = Reader(marks)
   tokens.each_token(source, (take token, offset) => {
     node = reader.node_for(token, offset) catch mistake {
       fail scan.new(source).error_at(mistake.offset, mistake.message)
     }
 
-    handle(node else return, offset)
+    handle(node else return, offset, reader.scope.declarations)
   })
 
   take reader.warnings
