@@ -15,9 +15,6 @@ SPEC.md is a short brief. These are the decisions that its owner is likeliest to
 - **Should prefixes in paths, and lists of bare prefixes, be rewritten?** A mark only covers a list
   of names. So tidying breaks XSLT's `select="p:a/p:b"`, with a warning, and Office's
   `mc:Ignorable="w14"`, with none. The alternative is a new kind of mark for each.
-- **Should `diff` exit with 0 after a warning?** It does, even if an unmarked `type="p:T"` has a
-  different `p` in each file, or the files point to different DTDs. A script that only reads the
-  exit code would miss that. The alternative is to exit with 2.
 - **May a very long address be refused?** None is, and the time taken grows with its length times
   its uses. So a hostile file of 1 MB can take minutes. A limit of 8 KB would bring that down to
   seconds, but refuse well-formed XML. Without one, names would have to hold a namespace's number
@@ -34,6 +31,8 @@ SPEC.md is a short brief. These are the decisions that its owner is likeliest to
 5. Two files are called the same only if they say the same thing. Otherwise I'm shown the first
    place where they don't.
 6. A broken document is refused with the place of its mistake, and none of it is printed.
+7. `diff` never exits with 0 when a prefix that an unmarked value or a text seems to use is declared
+   there with a different address in each file. It does for a document against a copy of itself.
 
 ## Other rules that a user would notice
 - An address is split into words at each ASCII character that isn't a letter. Each is put in lower
@@ -59,6 +58,9 @@ SPEC.md is a short brief. These are the decisions that its owner is likeliest to
   around the difference. Its path has local names, and `[2]` is the second sibling of that name.
   If several attributes differ, it reports the first in sorted order. Of a list of names, it shows
   the first that differs and up to two on each side.
+- `can't tell` gives the same kind of place. In one tag it's about the first attribute in sorted
+  order, and in one value or text the first prefix.
+- An unmarked `xsi:type` has no prefix if it has no colon. `xmlns=""` is the same as no default.
 - A report spells out a character that's invisible or looks like a space, as in `\u{00a0}`. Control
   characters in a file's name are escaped too.
 - Warnings go to standard error and don't change the exit code. Each file gets at most one for each

@@ -18,7 +18,8 @@ files.
       examples/theirs.xml:2:3: "21"
 
 `-` is standard input, which `tidy` also reads if it's given no file. The exit code is 0 for
-success, 1 if `diff` finds a difference, and 2 for a broken document or any other trouble.
+success, 1 if `diff` finds a difference, and 2 if it can't tell, for a broken document or for any
+other trouble.
 
 Input is XML 1.0 in UTF-8, UTF-16, US-ASCII, ISO-8859-1 or windows-1252. A DOCTYPE is dropped with
 a warning, or refused if it has declarations of its own. Documents are held in memory: tidying
@@ -57,6 +58,12 @@ If an address has a `}` in it, write that twice.
 warning if one seems to use a declared prefix, and for any unmarked `xsi:type`. Other names with no
 prefix look like plain words, and get no warning. Nor does a prefix that stands alone, as in
 `mc:Ignorable="w14"`.
+
+**`diff` can't tell** if it finds no difference, but an unmarked value or a text seems to use a
+prefix that both files declare there, with different addresses. It then exits with 2, and gives the
+first such place, the prefix and both addresses on standard error. An unmarked `xsi:type` with no
+prefix uses the default namespace, and having none differs from having one. A prefix that only one
+file declares there doesn't count.
 
 ## How it's checked
 

@@ -55,6 +55,18 @@ fn run(options: Options) -> u8 {
     (result == 0) == report.first_difference returned none
   }
 
+  // Nor does it if there's a doubt about those files. That's a failure, and nothing is printed.
+  claim if succeeds and options.command is :diff(_, _) and result == 0 {
+    report.first_doubt returned none
+  }
+
+  claim if report.first_doubt returned some(_) { fails and print never called }
+
+  // A real difference comes before any doubt.
+  claim before report.first_doubt(left, right) {
+    report.first_difference(left, right) returned none
+  }
+
   // A command only succeeds once its answer has been printed, unless that's "no difference".
   claim if succeeds {
     match options.command {
@@ -68,6 +80,7 @@ fn run(options: Options) -> u8 {
     parse_mark failed _
       or load failed _
       or print failed _
+      or report.first_doubt returned some(_)
       or (options.command is :diff(left, right) and left.file() is none and right.file() is none)
   }
 
@@ -79,9 +92,15 @@ fn run(options: Options) -> u8 {
         fail Trouble { message: "only one of the files can be standard input" }
       }
 
-      if report.first_difference(load(left, marks), load(right, marks)) is some(difference) {
+      left_input = load(left, marks)
+      right_input = load(right, marks)
+      if report.first_difference(left_input, right_input) is some(difference) {
         print(difference)
         return exit_different
+      }
+
+      if report.first_doubt(left_input, right_input) is some(doubt) {
+        fail Trouble { message: "can't tell whether the files differ: {doubt}" }
       }
     }
   }

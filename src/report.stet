@@ -1,6 +1,7 @@
-// Words the first difference between two documents.
+// Words the first difference between two documents, or why there may be one that can't be seen.
 import ./compare
 import ./document { Node, Value }
+import ./doubts
 import ./input { Input }
 import ./names { Name }
 import ./quoting
@@ -36,6 +37,25 @@ pub fn first_difference(left: Input, right: Input) -> Text? {
 
 spec fn side(file: Input, at: Size, shown: Str) -> [u8] {
   "  ".bytes + file.place_of(at) + ": {shown}\n".bytes
+}
+
+// It's for two documents that have no difference to report.
+pub fn first_doubt(left: Input, right: Input) -> Text? {
+  claim (result is none) == (doubts.first_doubt(left.document, right.document) is none)
+
+  doubt = try doubts.first_doubt(left.document, right.document)
+  subject = doubt.attribute.map(name => "the attribute {show_name(name)}") else "the text"
+  on_left = "{show_address(doubt.clash.left)} at {left.place_of_node(doubt.node)}"
+  on_right = "{show_address(doubt.clash.right)} at {right.place_of_node(doubt.node)}"
+  "{subject} seems to use {show_prefix(doubt.clash.prefix)}, which is {on_left} and {on_right}"
+}
+
+fn show_prefix(prefix: Str) -> Text {
+  if prefix.is_empty() { "the default namespace" } else { "the prefix {quoting.visible(prefix)}" }
+}
+
+fn show_address(address: Str) -> Text {
+  if address.is_empty() { "none" } else { "\"{quoting.visible(address)}\"" }
 }
 
 fn describe(left: [Node], right: [Node], at: Size) -> Difference {

@@ -79,6 +79,14 @@ test "a file's name can't add a line to a report, or control the terminal" {
   expect report.lines()[1..] == [`  L\x0a\x1b[2J:1:1: element a`, `  R "é\:1:1: element b`]
 }
 
+test "a doubt spells out what's hidden in an attribute's name, a prefix or an address" {
+  left = Input("L", "<a xmlns:p\u{200D}='1' x\u{200D}='p\u{200D}:b'/>", [])
+  right = Input("R", "\n<a xmlns:p\u{200D}='1&#xA0;&#10;' x\u{200D}='p\u{200D}:b'/>", [])
+  expect first_doubt(left, right)
+    == `the attribute x\u{200d} seems to use the prefix p\u{200d}, `
+      + `which is "1" at L:1:1 and "1\u{00a0}\n" at R:2:1`
+}
+
 // These are the characters of XML, beyond ASCII, that Unicode says are blank or have no shape.
 fn hidden_chars() -> List<Char> {
   var hidden = List<Char>()

@@ -1,4 +1,5 @@
 import ./marks { Mark }
+import ./prefixes { Customary }
 import ./reader
 
 // Returns the warnings for this content, where p and xsi are declared and `marked` is marked.
