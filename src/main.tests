@@ -226,6 +226,30 @@ test "warnings go to standard error, and don't stop the command" with scenarios 
   })
 }
 
+test "a list of prefixes gets a warning, and stays as it is" with scenarios {
+  with_tool(() => {
+    input = `<r xmlns:mc="urn:compat" xmlns:w14="urn:word:14" xmlns:w15="urn:word:15" `
+      + `mc:Ignorable="w14 w15"><p w14:id="1"/></r>`
+    output = `<r xmlns:compat="urn:compat" compat:Ignorable="w14 w15">`
+      + `<p xmlns:word="urn:word:14" word:id="1"/></r>`
+    warning = `xmltidy: standard input:1:74: warning: {urn:compat}Ignorable `
+      + "seems to hold a list of prefixes, which can't be rewritten\n"
+    expect run_command("tidy", input: input)
+      == CommandResult { stdout: "{header}{output}\n", stderr: warning }
+  })
+}
+
+test "a value counts for diff if it's a list of prefixes in either file" with scenarios {
+  (on_left, on_right) =
+    each(("xmlns:q='3'", "xmlns:q='3'"), ("xmlns:q='3'", ""), ("", "xmlns:q='3'"))
+  with_tool(() => {
+    expect diff("<r k='q p' xmlns:p='1' {on_left}/>", "<r k='q p' xmlns:p='2' {on_right}/>")
+      == cant_tell(
+        `the attribute k seems to use the prefix p, which is "1" at a.xml:1:1 and "2" at b.xml:1:1`
+      )
+  })
+}
+
 // Each of these uses the prefix p once more for each number that's put in place of the #.
 table Use        | before: Str | repeated: Str     | after: Str {
   element        | ""          | "<p:e#/>"         | ""
