@@ -12,6 +12,13 @@ const phrases: List<(Text, List<Text>)> = [
   ("xml:lang p:q:T", ["xml", "p", "q"]),
   ("top:T q: T p:1 é:", ["top"]),
   ("http://p", []),
+  ("", []),
+  ("p", []),
+  (" é\tq ", []),
+  ("q p é", []),
+  ("p xml", []),
+  ("p T", []),
+  ("p q:T", ["q"]),
 ]
 
 // These are in sorted order, each as it's written and as it's reported.
@@ -54,6 +61,12 @@ fn Pair.add_element(edit self, edit rng: Rng, depth: Int) {
     right_tag.push("{written}='{value}'")
     if written == "xsi:type" and not value.has(':') { @note_uses("the attribute {reported}", [""]) }
     @note_uses("the attribute {reported}", prefixes)
+
+    // The prefix xml is never in a side's scope.
+    words = value.words().map(word => "{word}")
+    if [@left, @right].any(side => words.all(word => side.scope.has(word))) {
+      @note_uses("the attribute {reported}", words)
+    }
   }
 
   rng.shuffle(edit left_tag)

@@ -55,3 +55,41 @@ test "other colons, and marked values, get none" {
   value = each("q:b", "xml:b", "http://p", "top:b", "p: b", "p:", ":b", "12:30")
   expect warnings_for("<a x='{value}' marked='p:b'>{value}</a>") == ""
 }
+
+// Each is tried inside <a xmlns:é="2">, after an element that declared `ended`.
+table Word  | written: Str | is_prefix: Bool {
+  outer     | "p"          | true
+  inner     | "é"          | true
+  ended     | "ended"      | false
+  xml       | "xml"        | false
+  xmlns     | "xmlns"      | false
+  capital   | "P"          | false
+  with_sign | "p,"         | false
+  unbroken  | "p&#xA0;p"   | false
+}
+
+test "a value gets the warning for a list just if it has words, and all are declared prefixes" {
+  words = List.filled_by(each(0..=2), _ => each(Word.all))
+  space = each(" ", "  ", "\n", "&#9;", "&#10;", "&#13;")
+  edge = each("", space)
+  value = edge + words.map(word => word.written).join(space) + edge
+  is_list = words.size > 0 and words.all(word => word.is_prefix)
+  expect warnings_for("<a xmlns:ended='3'/><a x='{value}' xmlns:é='2'>{value}</a>")
+    == if is_list {
+      "x seems to hold a list of prefixes, which can't be rewritten"
+    } else {
+      ""
+    }
+}
+
+test "an attribute's name gets one warning, for whichever use comes first" {
+  expect warnings_for("<a x='p'/><a x='p:b'/><a x='i p'/>")
+    == "x seems to hold a list of prefixes, which can't be rewritten"
+  expect warnings_for("<a x='p:b'/><a x='p'/>")
+    == "x seems to hold a name, which isn't rewritten without --names x"
+}
+
+test "a marked value or an xsi:type that's spelled like a prefix is still a name" {
+  expect warnings_for("<a marked='p' i:type='p'/>")
+    == "xsi:type seems to hold a name, which isn't rewritten without --names xsi:type"
+}
