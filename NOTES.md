@@ -12,9 +12,6 @@ SPEC.md is a short brief. These are the decisions that its owner is likeliest to
   DOCTYPE that only points to one is dropped, and that DTD is never read. A DOCTYPE with
   declarations of its own is refused, since they can change what the document says.
 - **Is `xsi:type` a name even if nobody marks it?** No. Only what the user marks is rewritten.
-- **Should prefixes in paths, and lists of bare prefixes, be rewritten?** A mark only covers a list
-  of names. So tidying breaks XSLT's `select="p:a/p:b"`, with a warning, and Office's
-  `mc:Ignorable="w14"`, with none. The alternative is a new kind of mark for each.
 - **May a very long address be refused?** None is, and the time taken grows with its length times
   its uses. So a hostile file of 1 MB can take minutes. A limit of 8 KB would bring that down to
   seconds, but refuse well-formed XML. Without one, names would have to hold a namespace's number
@@ -60,6 +57,10 @@ SPEC.md is a short brief. These are the decisions that its owner is likeliest to
   the first that differs and up to two on each side.
 - `can't tell` gives the same kind of place. In one tag it's about the first attribute in sorted
   order, and in one value or text the first prefix.
+- A value counts for `diff` if it's a list of prefixes in either file, even though the other leaves
+  some of its words undeclared.
+- An unmarked `xsi:type="p"` is warned of as a name, even if `p` is a declared prefix, since `--names`
+  does help there. For `diff` it uses both the default namespace and `p`.
 - An unmarked `xsi:type` has no prefix if it has no colon. `xmlns=""` is the same as no default.
 - A report spells out a character that's invisible or looks like a space, as in `\u{00a0}`. Control
   characters in a file's name are escaped too.

@@ -54,10 +54,17 @@ default namespace, as in XML Schema.
 The customary prefixes are `xml`, `xs`, `xsi`, `xsl`, `ds`, `dc`, `rdf`, `soap` and `soap12`.
 If an address has a `}` in it, write that twice.
 
-**Unmarked values and text are never rewritten,** so a name there loses its declaration. You get a
-warning if one seems to use a declared prefix, and for any unmarked `xsi:type`. Other names with no
-prefix look like plain words, and get no warning. Nor does a prefix that stands alone, as in
-`mc:Ignorable="w14"`.
+**Unmarked values and text are never rewritten,** not even `xsi:type`, so a prefix there loses its
+declaration. No mark covers text, a path such as `select="p:a/p:b"`, or a list of prefixes such as
+`mc:Ignorable="w14 w15"`, so tidying can break those.
+
+You get a warning for any unmarked `xsi:type`, and if a text or an unmarked value *seems to use* a
+prefix, other than `xml`, that's declared there:
+- In either, that's a prefix that's followed by a colon and then a name or `*`.
+- In a value, it's also each word, if all of its words are such prefixes.
+
+**That's a guess, which can err either way.** `unit="m"` seems to use a declared prefix `m`, whatever
+you meant. A name with no prefix looks like a plain word and is missed, as is `"w14,w15"`.
 
 **`diff` can't tell** if it finds no difference, but an unmarked value or a text seems to use a
 prefix that both files declare there, with different addresses. It then exits with 2, and gives the

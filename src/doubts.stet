@@ -38,7 +38,11 @@ fn doubt_at(index: Size, node: Node, left: Scope, right: Scope) -> Doubt? {
     :start(_, attributes) => {
       for attribute in attributes {
         :text(value) = attribute.value else continue
+
+        // A value can be a list of prefixes in just one file, if the other doesn't declare them
+        // all.
         used = guesses.in_value(attribute.name, value, left)
+          + guesses.in_value(attribute.name, value, right)
         clash = first_clash(used, left, right) else continue
         return Doubt { node: index, attribute: attribute.name, clash }
       }

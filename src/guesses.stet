@@ -24,7 +24,13 @@ pub fn in_text(text: Str, scope: Scope) -> List<Str> {
 pub fn in_value(attribute: Name, value: Str, scope: Scope) -> List<Str> {
   from value
 
-  if is_xsi_type(attribute) and not value.has(':') { [""] } else { in_text(value, scope) }
+  found = if is_prefix_list(value, scope) { value.words().list() } else { in_text(value, scope) }
+  if is_xsi_type(attribute) and not value.has(':') { [""] + found } else { found }
+}
+
+// Office's mc:Ignorable="w14 w15" is one.
+pub fn is_prefix_list(value: Str, scope: Scope) -> Bool {
+  value.words().first() is not none and value.words().all(word => is_document_prefix(word, scope))
 }
 
 // xsi:type always holds a name, which depends on the default namespace if it has no prefix.

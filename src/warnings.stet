@@ -38,7 +38,9 @@ pub fn Warnings.check_unmarked(edit self, name: Name, value: Str, scope: Scope, 
 
   @warned_attributes.add(name)
   mark = if is_type { "xsi:type" } else { marks.spelling(abridged(name)) }
-  message = if value.words().all(word => WrittenName.parse(word) is not none) {
+  message = if not is_type and guesses.is_prefix_list(value, scope) {
+    "{mark} seems to hold a list of prefixes, which can't be rewritten"
+  } else if value.words().all(word => WrittenName.parse(word) is not none) {
     "{mark} seems to hold a name, which isn't rewritten without --names {mark}"
   } else {
     "{mark} seems to use a prefix, and only a list of names can be rewritten"
