@@ -250,6 +250,22 @@ test "a value counts for diff if it's a list of prefixes in either file" with sc
   })
 }
 
+test "both commands take an address of 2000 characters, and refuse a longer one" with scenarios {
+  start = "urn:shop:" + "1".repeat(1989) + "é"
+  with_tool(() => {
+    longest = "<r xmlns='{start}&#x31;'/>"
+    expect run_command("tidy", input: longest)
+      == CommandResult { stdout: "{header}<shop:r xmlns:shop=\"{start}1\"/>\n" }
+    expect diff(longest, longest) == CommandResult {}
+
+    too_long = "<r xmlns:unused='{start}11'/>"
+    mistake = "1:4: a namespace's address can't be longer than 2000 characters"
+    expect run_command("tidy", input: too_long) == trouble("standard input:{mistake}")
+    expect diff(too_long, longest) == trouble("a.xml:{mistake}")
+    expect diff(longest, too_long) == trouble("b.xml:{mistake}")
+  })
+}
+
 // Each of these uses the prefix p once more for each number that's put in place of the #.
 table Use        | before: Str | repeated: Str     | after: Str {
   element        | ""          | "<p:e#/>"         | ""

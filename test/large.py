@@ -69,3 +69,18 @@ def check_warnings(separator, place_of):
 
 check_warnings("\n", lambda n: f"{n + 2}:4")
 check_warnings("", lambda n: f"1:{25 + 18 * n}")
+
+
+def tidy_with_address(address):
+    """Uses the address on 50,000 attributes of one element."""
+    attributes = "".join(f' p:a{n}=""' for n in range(50_000))
+    source = f'<r xmlns:p="{address}"{attributes}/>'.encode()
+    # At the limit this takes about a second. With a 500 KB address it would take minutes.
+    command = [os.environ["PROGRAM"], "tidy"]
+    return subprocess.run(command, input=source, capture_output=True, timeout=20)
+
+
+done = tidy_with_address("a" * 500_000)
+assert (done.returncode, done.stdout) == (2, b"") and b"1:4" in done.stderr, done.stderr
+done = tidy_with_address("\U0001F600" * 2000)
+assert (done.returncode, done.stdout.count(b" ns:a"), done.stderr) == (0, 50_000, b""), done.stderr
