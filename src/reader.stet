@@ -27,6 +27,8 @@ type Reader {
   no_namespace: Namespace,
 }
   claim @no_namespace.is_empty()
+  // No name can get a longer address than this, since each comes from a declaration in force.
+  claim every declaration in @scope.declarations { declaration.namespace.char_count() <= 2000 }
 
 pub fn read(source: Str, marks: [Mark] = []) -> Document {
   var nodes = List<Node>(), offsets = List<Size>(), history = History()

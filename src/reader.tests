@@ -62,6 +62,20 @@ test "each misuse of namespaces is reported with its place" {
   expect resolved("<a xmlns='{names.xmlns_namespace}'/>") == xmlns_mistake
 }
 
+test "an address is refused just if it has over 2000 characters, however they're written" {
+  count = each(1999..=2001)
+  address = each("a", "é", "\u{1F600}", "&amp;", "&#x1F600;", "\t").repeat(count)
+  tag = each("<b xmlns", "<b xmlns:unused", "<p:b xmlns:p")
+  source = "<a x='{address}'>\n{tag}='{address}'/></a>"
+  if count <= 2000 {
+    expect read(source) succeeds
+  } else {
+    column = tag.cut(' ').0.size + 2
+    expect resolved(source)
+      == "2:{column}: a namespace's address can't be longer than 2000 characters"
+  }
+}
+
 test "a marked value's names are resolved where they stand" {
   marks = [try Mark.parse("ref")]
   expect resolved(`<a ref=" p:x&#10;y " xmlns:p="1" other="p:x"/>`, marks)
