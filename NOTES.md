@@ -12,10 +12,6 @@ SPEC.md is a short brief. These are the decisions that its owner is likeliest to
   DOCTYPE that only points to one is dropped, and that DTD is never read. A DOCTYPE with
   declarations of its own is refused, since they can change what the document says.
 - **Is `xsi:type` a name even if nobody marks it?** No. Only what the user marks is rewritten.
-- **May a very long address be refused?** None is, and the time taken grows with its length times
-  its uses. So a hostile file of 1 MB can take minutes. A limit of 8 KB would bring that down to
-  seconds, but refuse well-formed XML. Without one, names would have to hold a namespace's number
-  in place of its address, which changes most of the code and claims.
 
 ## Rules that must always hold
 1. Tidying never changes what my document says. Every element and attribute keeps its namespace

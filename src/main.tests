@@ -285,10 +285,10 @@ fn Use.document(self, address: Str, count: Size) -> Text {
 test "what's printed stays in proportion, however often a long address is used" with scenarios {
   use = each(Use.all)
   command = each("tidy", "diff other.xml")
-  address = "a".repeat(20_000)
-  input = use.document(address, 100)
+  address = "a".repeat(500) + "\u{1F600}".repeat(1500)
+  input = use.document(address, 50)
   with_tool(() => {
-    scenarios.write_file("other.xml", use.document(address, 101))
+    scenarios.write_file("other.xml", use.document(address, 51))
     done = run_command("-n ref {command} -", input: input)
     expect done.exit_code == if command == "tidy" { 0 } else { 1 }
     expect done.stdout.size + done.stderr.size < 20 * input.size

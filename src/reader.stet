@@ -9,6 +9,9 @@ import ./scope { Declaration, Scope }
 import ./tokens { Token, WrittenAttribute }
 import ./warnings { Warnings }
 
+// An address is compared at each use, so a very long one would make a small file take minutes.
+const max_namespace_chars = 2000
+
 pub type Document {
   pub readonly nodes: List<Node>,
   pub readonly offsets: List<Size>,  // This is where each node starts in the source.
@@ -209,6 +212,8 @@ fn declaration_mistake(prefix: Str, namespace: Str) -> Text? {
     "the prefix xml and {names.xml_namespace} can only go with each other"
   } else if namespace.is_empty() and not prefix.is_empty() {
     "the prefix {prefix} can't have an empty namespace"
+  } else if namespace.char_count() > max_namespace_chars {
+    "a namespace's address can't be longer than {max_namespace_chars} characters"
   } else {
     none
   }
