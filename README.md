@@ -82,6 +82,8 @@ that every node that's read is kept, and that printing writes all of its bytes.
 **Proved of reading** (src/meanings.stet says what names mean):
 - A prefix means what its innermost declaration says. A declaration is in force from its element's
   start to its end, given that the parser passes on each start and end.
+- No tag is accepted that declares an address of more than 2000 characters. That shorter ones are
+  accepted is only tested.
 - A tag that's accepted keeps its name and all of its attributes, and gains none. The default
   namespace applies to elements and to names in marked values, but not to attributes' names.
 - A value is read as names just if a mark covers it, and otherwise keeps its characters. Its names
@@ -101,14 +103,20 @@ that every node that's read is kept, and that printing writes all of its bytes.
 
 **Proved of the commands:**
 - `diff` has a report exactly when the two documents, as they were read, differ, and only exits with
-  0 if it has none.
+  0 if it has none, and its search for a prefix with two meanings found nothing.
 - The report is made for the first node that differs, and has the line and column where the parser
   says that node starts. The search of two sorted lists of attributes finds the first that differs.
   The report's path and its wording of each side are only tested.
+- At a tag or a text, that search passes over no prefix that seems to be used and has a different
+  address in each file. What it reports are two different addresses, which the prefix has there.
+  It finds nothing if both files have the same declarations at the same nodes, as a copy does.
+  Only tests cover which prefixes seem to be used, that the search visits each node in order with
+  the declarations that were in force there, and the wording and places in `can't tell`.
 - If decoding or reading refuses a document, the command fails and prints nothing on standard
   output. Otherwise it prints at most one tidy form or one report there.
 - `tidy` only succeeds once it has printed, and `diff` only exits with 1 once it has. They only fail
-  for a bad mark, a file that's unreadable or refused, lost output, or `diff - -`.
+  for a bad mark, a file that's unreadable or refused, lost output, `diff - -`, or a prefix
+  that the search found. `diff` only says that it can't tell if it has no report.
 
 **Checked on every run:** before `tidy` prints anything, it reads its own output back, and stops
 unless that has the same names, values, text, comments and instructions as it read from the input.
@@ -120,6 +128,7 @@ and mistakes, reading `--names`, which word a prefix gets, the warnings, that ti
 nothing, and speed.
 - A plain model gives the exact output, and the place of the first difference, for random spellings
   of random documents. They have clashing prefixes, `xml:` names, comments, instructions and marks.
+- Another gives `diff`'s answer for random pairs of documents that differ only in declarations.
 - Expat has to agree on 6,000 randomly edited documents and prologs: on which are refused, on what
   they say, on the names in marked values, and on where the output's declarations belong.
-- Large documents are long, deep, wide or full of warnings.
+- Large documents are long, deep, wide, full of warnings, or have the longest address.

@@ -1,8 +1,9 @@
 // Finds where two documents with the same nodes may still mean different things, because a text or
 // an unmarked value seems to use a prefix that each of them declares with its own address.
-import ./document { Node }
+import ./document { Attribute, Node }
 import ./guesses
 import ./history { Replay }
+import ./meanings
 import ./names { Name, Namespace }
 import ./reader { Document }
 import ./scope { Scope }
@@ -30,6 +31,17 @@ pub fn first_doubt(left: Document, right: Document) -> Doubt? {
 }
 
 fn doubt_at(index: Size, node: Node, left: Scope, right: Scope) -> Doubt? {
+  // No text or unmarked value is passed over if it seems to use a prefix that has two meanings.
+  claim if result is none and node is :text(text) {
+    every prefix in guesses.in_text(text, left) { not has_two_meanings(left, right, prefix) }
+  }
+
+  claim if result is none and node is :start(_, attributes) {
+    every attribute in attributes { clash_in_value(attribute, left, right) is none }
+  }
+
+  claim if result is some(doubt) { doubt.node == index and is_real(doubt.clash, left, right) }
+
   match node {
     :text(text) => {
       clash = try first_clash(guesses.in_text(text, left), left, right)
@@ -37,13 +49,7 @@ fn doubt_at(index: Size, node: Node, left: Scope, right: Scope) -> Doubt? {
     }
     :start(_, attributes) => {
       for attribute in attributes {
-        :text(value) = attribute.value else continue
-
-        // A value can be a list of prefixes in just one file, if the other doesn't declare them
-        // all.
-        used = guesses.in_value(attribute.name, value, left)
-          + guesses.in_value(attribute.name, value, right)
-        clash = first_clash(used, left, right) else continue
+        clash = clash_in_value(attribute, left, right) else continue
         return Doubt { node: index, attribute: attribute.name, clash }
       }
 
@@ -53,7 +59,25 @@ fn doubt_at(index: Size, node: Node, left: Scope, right: Scope) -> Doubt? {
   }
 }
 
+fn clash_in_value(attribute: Attribute, left: Scope, right: Scope) -> Clash? {
+  claim if result is none and attribute.value is :text(value) {
+    on_left = guesses.in_value(attribute.name, value, left)
+    on_right = guesses.in_value(attribute.name, value, right)
+    every prefix in on_left + on_right { not has_two_meanings(left, right, prefix) }
+  }
+
+  claim if result is some(clash) { attribute.value is :text(_) and is_real(clash, left, right) }
+
+  // A value is a list of prefixes in just one file if the other lacks some of them.
+  :text(value) = attribute.value else return none
+  first_clash(guesses.in_value(attribute.name, value, left), left, right)
+    else first_clash(guesses.in_value(attribute.name, value, right), left, right)
+}
+
 fn first_clash(used: [Str], left: Scope, right: Scope) -> Clash? {
+  claim (result is none) == every prefix in used { not has_two_meanings(left, right, prefix) }
+  claim if result is some(clash) { is_real(clash, left, right) }
+
   for prefix in used {
     on_left = left.lookup(prefix) else continue
     on_right = right.lookup(prefix) else continue
@@ -61,4 +85,17 @@ fn first_clash(used: [Str], left: Scope, right: Scope) -> Clash? {
   }
 
   none
+}
+
+spec fn has_two_meanings(left: Scope, right: Scope, prefix: [u8]) -> Bool {
+  scope.innermost(left.declarations, prefix, left.declarations.size) is some(at)
+    and meanings.is_declared(right.declarations, prefix)
+    and not meanings.is_bound(right.declarations, prefix, left.declarations[at].namespace.value)
+}
+
+// The addresses differ, and are those that the two files give the prefix.
+spec fn is_real(clash: Clash, left: Scope, right: Scope) -> Bool {
+  clash.left.value != clash.right.value
+    and meanings.is_bound(left.declarations, clash.prefix, clash.left.value)
+    and meanings.is_bound(right.declarations, clash.prefix, clash.right.value)
 }

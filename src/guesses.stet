@@ -1,4 +1,5 @@
 // Guesses which prefixes a text or an unmarked value uses. The warnings and diff both go by this.
+import ./meanings
 import ./names { Name }
 import ./prefixes { Customary }
 import ./scope { Scope }
@@ -30,6 +31,12 @@ pub fn in_value(attribute: Name, value: Str, scope: Scope) -> List<Str> {
 
 // Office's mc:Ignorable="w14 w15" is one.
 pub fn is_prefix_list(value: Str, scope: Scope) -> Bool {
+  spec words = value.word_list()
+  claim result
+    == (words.size > 0 and every word in words {
+      word != "xml".bytes and meanings.is_declared(scope.declarations, word)
+    })
+
   value.words().first() is not none and value.words().all(word => is_document_prefix(word, scope))
 }
 
