@@ -1,17 +1,7 @@
 # Notes
 
 ## Open questions
-SPEC.md is a short brief. These are the decisions that its owner is likeliest to want otherwise.
-
-- **Are indentation and comments real differences?** SPEC.md lists only prefixes, attribute order
-  and escaping as noise. So white space inside the root element, comments and processing
-  instructions are all kept, and compared.
-- **Where is a declaration "needed"?** Each namespace is declared once, on the innermost element
-  that holds all of its uses. It isn't repeated on each element that uses it.
-- **What about a DTD?** A DTD names elements by their prefixes, so it wouldn't fit the output. A
-  DOCTYPE that only points to one is dropped, and that DTD is never read. A DOCTYPE with
-  declarations of its own is refused, since they can change what the document says.
-- **Is `xsi:type` a name even if nobody marks it?** No. Only what the user marks is rewritten.
+There are none.
 
 ## Rules that must always hold
 1. Tidying never changes what my document says. Every element and attribute keeps its namespace

@@ -22,10 +22,12 @@ success, 1 if `diff` finds a difference, and 2 if it can't tell, for a broken do
 other trouble.
 
 Input is XML 1.0 in UTF-8, UTF-16, US-ASCII, ISO-8859-1 or windows-1252. A DOCTYPE is dropped with
-a warning, or refused if it has declarations of its own. Documents are held in memory: tidying
-100 MB of small elements takes about 3 seconds and 1.3 GB, and comparing two such files 2.1 GB.
-A namespace's address is compared at each use, so give a file that you don't trust a time limit. One
-of 1 MB, with a 500 KB address on 50,000 attributes, takes two minutes.
+a warning, or refused if it has declarations of its own. No DTD is read, and pointing to different
+ones is no difference.
+
+A namespace's address can have up to 2000 characters, counted after unescaping. Both commands refuse
+a document that declares a longer one, even if it's unused. Documents are held in memory: tidying
+100 MB of small elements takes about 4 seconds and 1.5 GB, and comparing two such files 2.7 GB.
 
 ## The stable form
 
