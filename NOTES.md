@@ -1,7 +1,9 @@
 # Notes
 
 ## Open questions
-There are none.
+- **Is an unmarked `xsi:type="p"` a list of prefixes, if `p` is a declared prefix?** Its warning
+  calls it a name and advises `--names`, which does help there. `diff` takes it both ways, as a use
+  of the default namespace and of `p`. The alternative is to give it the warning for a list.
 
 ## Rules that must always hold
 1. Tidying never changes what my document says. Every element and attribute keeps its namespace
@@ -45,8 +47,6 @@ There are none.
   order, and in one value or text the first prefix.
 - A value counts for `diff` if it's a list of prefixes in either file, even though the other leaves
   some of its words undeclared.
-- An unmarked `xsi:type="p"` is warned of as a name, even if `p` is a declared prefix, since `--names`
-  does help there. For `diff` it uses both the default namespace and `p`.
 - An unmarked `xsi:type` has no prefix if it has no colon. `xmlns=""` is the same as no default.
 - A report spells out a character that's invisible or looks like a space, as in `\u{00a0}`. Control
   characters in a file's name are escaped too.

@@ -65,8 +65,8 @@ prefix, other than `xml`, that's declared there:
 - In either, that's a prefix that's followed by a colon and then a name or `*`.
 - In a value, it's also each word, if all of its words are such prefixes.
 
-**That's a guess, which can err either way.** `unit="m"` seems to use a declared prefix `m`, whatever
-you meant. A name with no prefix looks like a plain word and is missed, as is `"w14,w15"`.
+**That's a guess, which can err either way.** `unit="m"` seems to use a declared prefix `m`,
+whatever you meant. A name with no prefix looks like a plain word and is missed, as is `"w14,w15"`.
 
 **`diff` can't tell** if it finds no difference, but an unmarked value or a text seems to use a
 prefix that both files declare there, with different addresses. It then exits with 2, and gives the
