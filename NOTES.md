@@ -1,23 +1,31 @@
 # Notes
 
 ## Open questions
-- **Is an unmarked `xsi:type="p"` a list of prefixes, if `p` is a declared prefix?** Its warning
-  calls it a name and advises `--names`, which does help there. `diff` takes it both ways, as a use
-  of the default namespace and of `p`. The alternative is to give it the warning for a list.
+- **Does `xml:space` still count if `--names` marks it?** Its value is then a name, so `preserve`
+  under a default namespace is the same as `p:preserve`, and both have to tidy alike. It counts if
+  it's one name whose local part is `preserve` or `default`. The alternative is to count only a
+  name in no namespace, which would drop white space that the document asked to keep.
+- **Should `diff -i` look past words in an element that has `xml:space="preserve"`?** It doesn't,
+  since that element is a container in neither file. So if only one file has words there, the
+  report can show the indentation of an `xml:space="default"` element that comes before them.
 
 ## Rules that must always hold
 1. Tidying never changes what my document says. Every element and attribute keeps its namespace
-   and local name, and every value and text keeps its characters.
-2. Documents that differ only in prefixes, attribute order or escaping come out as identical bytes,
-   and tidying those bytes again changes nothing.
+   and local name, and every value and text keeps its characters. The only exceptions are those
+   that I ask for: `-i` drops or adds blank text in containers, and `-c` drops comments.
+2. Documents that differ only in prefixes, attribute order, escaping or what the options ignore come
+   out as identical bytes, and tidying those bytes again with the same options changes nothing.
 3. Each namespace has one prefix, which no other namespace has. It's declared where it's needed,
    and no unused declaration is left.
 4. A name in an attribute value that I marked still names the same thing afterward.
-5. Two files are called the same only if they say the same thing. Otherwise I'm shown the first
-   place where they don't.
+5. Two files are called the same only if they say the same thing, apart from what the options
+   ignore. Otherwise I'm shown the first place where they don't, by its line and column in the file
+   that I gave.
 6. A broken document is refused with the place of its mistake, and none of it is printed.
 7. `diff` never exits with 0 when a prefix that an unmarked value or a text seems to use is declared
    there with a different address in each file. It does for a document against a copy of itself.
+8. For two accepted documents and the same options, `diff` exits with 1 exactly when their tidy
+   forms differ.
 
 ## Other rules that a user would notice
 - An address is split into words at each ASCII character that isn't a letter. Each is put in lower
@@ -48,6 +56,12 @@
 - A value counts for `diff` if it's a list of prefixes in either file, even though the other leaves
   some of its words undeclared.
 - An unmarked `xsi:type` has no prefix if it has no colon. `xmlns=""` is the same as no default.
+- An unmarked `xsi:type="p"`, where `p` is a declared prefix, gets the warning that advises
+  `--names`. `diff` takes it as a use of both the default namespace and `p`.
+- An unmarked `xml:space` has to be exactly `preserve` or `default`, with no space around it.
+- If an element is a container in one file and holds words in the other, `diff -i` ignores its blank
+  texts in both, even if it has no child element where it holds the words.
+- A badly written `--keep-space` name is an error even without `-i`.
 - A report spells out a character that's invisible or looks like a space, as in `\u{00a0}`. Control
   characters in a file's name are escaped too.
 - Warnings go to standard error and don't change the exit code. Each file gets at most one for each
