@@ -37,7 +37,16 @@ a document that declares a longer one, even if it's unused. Documents are held i
   declarations are removed.
 - Attributes are sorted by namespace and then by local name.
 - The output is UTF-8, with double quotes, the escapes of Canonical XML and no CDATA sections.
-- Text, indentation, comments and processing instructions are kept, and `diff` compares them.
+- Text, indentation, comments and processing instructions are kept, and `diff` compares them,
+  unless you give the options below.
+
+## Ignoring comments and indentation
+
+These options are for both commands. A line and column are still those in the file that you gave.
+
+**`--ignore-comments`** (or `-c`) drops every comment, before anything else is decided. The texts on
+each side of one become one text, which starts where its first part does. Instructions stay, and a
+mistake in a comment is still refused.
 
 ## Names in attribute values
 

@@ -8,9 +8,9 @@ import ./reader { Document }
 // The title has its control characters escaped, so that it's safe to print.
 pub type Input { title: Text, source: Text, pub readonly document: Document }
 
-pub fn Input.new(title: Str, bytes: [u8], marks: [Mark]) -> Input {
+pub fn Input.new(title: Str, bytes: [u8], marks: [Mark], ignore_comments: Bool = false) -> Input {
   source = encoding.decode(bytes)
-  document = reader.read(source, marks)
+  document = reader.read(source, marks, ignore_comments)
   Input { title: "{system.unquoted_line(title)}", source, document }
 }
 

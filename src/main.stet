@@ -11,6 +11,7 @@ import ./tidy
 data Options {
   // treat this attribute's value as names, as in xsi:type, ref, {urn:shop}kind or xs:element@type
   names: List<Text>,
+  ignore_comments: Bool,  // drop every comment
   command: Command,
 }
 
@@ -19,7 +20,9 @@ type Command =
   | diff(left: cli.FileOrDash, right: cli.FileOrDash)  // report the first real difference
 
 Options is cli.Cli {
-  names as "-n --names [ELEMENT@]ATTRIBUTE", command as "COMMAND"
+  names as "-n --names [ELEMENT@]ATTRIBUTE",
+  ignore_comments as "-c --ignore-comments",
+  command as "COMMAND"
 }
 
 data Trouble { message: Text }
@@ -86,14 +89,17 @@ fn run(options: Options) -> u8 {
 
   marks = options.names.map(text => parse_mark(text))
   match options.command {
-    :tidy(file) => print(tidy.tidy(load(file, marks).document.nodes, marks))
+    :tidy(file) => {
+      loaded = load(file, marks, options.ignore_comments)
+      print(tidy.tidy(loaded.document.nodes, marks))
+    }
     :diff(left, right) => {
       if left.file() is none and right.file() is none {
         fail Trouble { message: "only one of the files can be standard input" }
       }
 
-      left_input = load(left, marks)
-      right_input = load(right, marks)
+      left_input = load(left, marks, options.ignore_comments)
+      right_input = load(right, marks, options.ignore_comments)
       if report.first_difference(left_input, right_input) is some(difference) {
         print(difference)
         return exit_different
@@ -113,12 +119,12 @@ fn parse_mark(text: Str) -> Mark {
     else fail Trouble { message: "--names {text}: write each name as local or \{namespace}local" }
 }
 
-fn load(file: cli.FileOrDash?, marks: [Mark]) -> Input {
+fn load(file: cli.FileOrDash?, marks: [Mark], ignore_comments: Bool) -> Input {
   bytes = io.reader_or_stdin(file?.path()).read_all() catch e {
     fail Trouble { message: e.unquoted() }
   }
 
-  loaded = Input(title(file), bytes, marks) catch e {
+  loaded = Input(title(file), bytes, marks, ignore_comments) catch e {
     fail Trouble { message: "{title(file)}:{e.line}:{e.column}: {e.message}" }
   }
 

@@ -122,10 +122,10 @@ test "diff gives no verdict unless both documents can be read" with scenarios {
 }
 
 // Compares two documents. Of standard error, it keeps just what follows the warnings.
-fn diff(left: Str, right: Str) -> CommandResult {
+fn diff(left: Str, right: Str, options: Str = "") -> CommandResult {
   scenarios.write_file("a.xml", left)
   scenarios.write_file("b.xml", right)
-  done = run_command("diff a.xml b.xml")
+  done = run_command("diff {options} a.xml b.xml")
   messages = done.stderr.lines().filter(line => not line.contains(": warning: "))
   CommandResult { ..done, stderr: messages.map(line => "{line}\n").join("") }
 }
@@ -292,5 +292,54 @@ test "what's printed stays in proportion, however often a long address is used" 
     done = run_command("-n ref {command} -", input: input)
     expect done.exit_code == if command == "tidy" { 0 } else { 1 }
     expect done.stdout.size + done.stderr.size < 20 * input.size
+  })
+}
+
+fn printed(body: Str) -> CommandResult { CommandResult { stdout: "{header}{body}\n" } }
+
+fn differs(subject: Str, left: Str, right: Str) -> CommandResult {
+  CommandResult { exit_code: 1, stdout: "{subject} differs\n  a.xml:{left}\n  b.xml:{right}\n" }
+}
+
+test "-c drops every comment, joins the texts around it and keeps instructions" with scenarios {
+  with_tool(() => {
+    input = "<!-- generated at 09:14 -->\n"
+      + "<r> <a>1<!-- x -->0</a><b><!-- none --></b><?keep me?></r><!-- end -->"
+    expect run_command("tidy --ignore-comments", input: input)
+      == printed("<r> <a>10</a><b/><?keep me?></r>")
+    expect run_command("tidy -c", input: "<r>]]<!---->>&#13;<!---->\n<?p?>a</r>")
+      == printed("<r>]]&gt;&#xD;\n<?p?>a</r>")
+  })
+}
+
+test "-c still refuses a broken comment" with scenarios {
+  with_tool(() => {
+    expect run_command("tidy -c", input: "<r>a<!-- b -- c --></r>")
+      == trouble("standard input:1:5: a comment can't contain --")
+    expect diff("<r/>", "<r/><!--", "-c") == trouble("b.xml:1:5: this <!-- has no closing -->")
+  })
+}
+
+test "a joined text starts where its first part does" with scenarios {
+  with_tool(() => {
+    expect diff("<!--a--><r>1<!--b-->0</r>", "<r>10</r><!--c-->", "-c") == CommandResult {}
+    expect diff("<r><!--a-->1<!--b--><!--c-->0</r>", "<!--\n--><r>11</r>", "-c")
+      == differs("/r: the content", `1:12: text "10"`, `2:7: text "11"`)
+  })
+}
+
+test "the warnings and can't tell go by the joined text" with scenarios {
+  with_tool(() => {
+    made = "<r xmlns:p='1'><!---->p<!---->:T</r>"
+    expect run_command("tidy -c", input: made).stderr
+      == "xmltidy: standard input:1:23: warning: "
+        + "this text seems to use the prefix p, and text isn't rewritten\n"
+    expect diff(made, "<r xmlns:p='2'>p:T</r>", "-c") == cant_tell(
+      `the text seems to use the prefix p, which is "1" at a.xml:1:23 and "2" at b.xml:1:16`
+    )
+
+    unmade = "<r xmlns:p='1'>to<!---->p:T</r>"
+    expect run_command("tidy -c", input: unmade) == printed("<r>top:T</r>")
+    expect diff(unmade, unmade.replace("1", "2"), "-c") == CommandResult {}
   })
 }

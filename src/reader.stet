@@ -1,5 +1,6 @@
 // Reads a document, and resolves every name in it, as Namespaces in XML 1.0 says.
 import scan
+import ./comments
 import ./document { Attribute, Node }
 import ./history { History }
 import ./marks { Mark }
@@ -33,9 +34,9 @@ type Reader {
   // No name can get a longer address than this, since each comes from a declaration in force.
   claim every declaration in @scope.declarations { declaration.namespace.char_count() <= 2000 }
 
-pub fn read(source: Str, marks: [Mark] = []) -> Document {
+pub fn read(source: Str, marks: [Mark] = [], ignore_comments: Bool = false) -> Document {
   var nodes = List<Node>(), offsets = List<Size>(), history = History()
-  noticed = each_node(source, marks, (take node, offset, in_force) => {
+  noticed = each_node(source, marks, ignore_comments, (take node, offset, in_force) => {
     invariant offsets.size == nodes.size
 
     history.record(nodes.size, in_force)
@@ -51,10 +52,11 @@ pub fn read(source: Str, marks: [Mark] = []) -> Document {
 pub fn each_node<E>(
   source: Str,
   marks: [Mark],
+  ignore_comments: Bool,
   handle: fn(take Node, Size, [Declaration]) fails E,
 ) -> Warnings {
   var reader = Reader(marks)
-  tokens.each_token(source, (take token, offset) => {
+  comments.each_token(source, ignore_comments, (take token, offset) => {
     node = reader.node_for(token, offset) catch mistake {
       fail scan.new(source).error_at(mistake.offset, mistake.message)
     }

@@ -19,7 +19,7 @@ pub fn tidy(nodes: [Node], marks: [Mark]) -> List<u8> {
 // at a time, since a second list of them would nearly double the memory that tidying takes.
 fn says(bytes: [u8], nodes: [Node], marks: [Mark]) -> Bool {
   var count = 0, all_match = true
-  _ = reader.each_node(encoding.decode(bytes), marks, (node, _, _) => {
+  _ = reader.each_node(encoding.decode(bytes), marks, ignore_comments: false, (node, _, _) => {
     if nodes.get(count) != node { all_match = false }
     count += 1
   }) catch _ {
