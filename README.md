@@ -48,6 +48,17 @@ These options are for both commands. A line and column are still those in the fi
 each side of one become one text, which starts where its first part does. Instructions stay, and a
 mistake in a comment is still refused.
 
+**`--ignore-indent`** (or `-i`) ignores the blank texts in containers. A text is *blank* if it has
+only spaces, tabs, line feeds and carriage returns. Any other is *words*, even a no-break space. An
+element is a *container* if it has a child element, unless:
+- it, or an element around it, directly holds words; or
+- the nearest `xml:space` on it or around it is `preserve`. Only `preserve` and `default` count.
+
+Any other element keeps its own texts exactly, so `<sep> </sep>` still differs from `<sep/>`.
+
+`tidy -i` starts a new line for each of a container's children, and for its end tag. It indents by
+two spaces a level, up to 80 spaces.
+
 ## Names in attribute values
 
 A value such as `type="t:Taxed"` depends on a declaration, but only you know that it's a name. Mark

@@ -2,6 +2,7 @@
 import cli
 import io
 import system
+import ./indentation
 import ./input { Input }
 import ./marks { Mark }
 import ./report
@@ -12,6 +13,7 @@ data Options {
   // treat this attribute's value as names, as in xsi:type, ref, {urn:shop}kind or xs:element@type
   names: List<Text>,
   ignore_comments: Bool,  // drop every comment
+  ignore_indent: Bool,    // ignore the white space between elements, unless it's among words
   command: Command,
 }
 
@@ -22,6 +24,7 @@ type Command =
 Options is cli.Cli {
   names as "-n --names [ELEMENT@]ATTRIBUTE",
   ignore_comments as "-c --ignore-comments",
+  ignore_indent as "-i --ignore-indent",
   command as "COMMAND"
 }
 
@@ -90,8 +93,9 @@ fn run(options: Options) -> u8 {
   marks = options.names.map(text => parse_mark(text))
   match options.command {
     :tidy(file) => {
-      loaded = load(file, marks, options.ignore_comments)
-      print(tidy.tidy(loaded.document.nodes, marks))
+      var nodes = load(file, marks, options.ignore_comments).document.nodes
+      if options.ignore_indent { nodes = indentation.indent(nodes) }
+      print(tidy.tidy(nodes, marks))
     }
     :diff(left, right) => {
       if left.file() is none and right.file() is none {

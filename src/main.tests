@@ -343,3 +343,31 @@ test "the warnings and can't tell go by the joined text" with scenarios {
     expect diff(unmade, unmade.replace("1", "2"), "-c") == CommandResult {}
   })
 }
+
+test "tidy -i gives each of a container's children a line, and works with --names" with scenarios {
+  with_tool(() => {
+    input = `<o xmlns="urn:acme:shop" xmlns:t="urn:acme:tax"><!-- first --><item kind="t:Low">`
+      + "<n> Nuts </n>&#10;<![CDATA[\t]]><sep> </sep><e/></item><?page 2?></o>"
+    output = """
+      <shop:o xmlns:shop="urn:acme:shop">
+        <!-- first -->
+        <shop:item xmlns:tax="urn:acme:tax" kind="tax:Low">
+          <shop:n> Nuts </shop:n>
+          <shop:sep> </shop:sep>
+          <shop:e/>
+        </shop:item>
+        <?page 2?>
+      </shop:o>
+      """
+    expect run_command("tidy --ignore-indent --names kind", input: input) == printed(output)
+  })
+}
+
+test "tidy -i leaves a sentence alone, and an element with no child element" with scenarios {
+  with_tool(() => {
+    sentence = "<p><b><i>red</i> <u>dry</u></b>\n<a/> wine</p>"
+    input = "<r>{sentence}<q><a/>&#160;<a/></q><s> <!-- none --> </s></r>"
+    expect run_command("tidy -i", input: input)
+      == printed("<r>\n  {sentence}\n  <q><a/>\u{A0}<a/></q>\n  <s> <!-- none --> </s>\n</r>")
+  })
+}
