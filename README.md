@@ -59,6 +59,8 @@ Any other element keeps its own texts exactly, so `<sep> </sep>` still differs f
 `tidy -i` starts a new line for each of a container's children, and for its end tag. It indents by
 two spaces a level, up to 80 spaces.
 
+`diff -i` compares what's left once containers' blank texts are dropped.
+
 ## Names in attribute values
 
 A value such as `type="t:Taxed"` depends on a declaration, but only you know that it's a name. Mark

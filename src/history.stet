@@ -22,6 +22,16 @@ pub fn History.record(edit self, node: Size, in_force: [Declaration]) {
   @scope_size = in_force.size
 }
 
+// Renumbers the nodes as if those that are flagged had never been there.
+pub fn History.drop_nodes(edit self, is_dropped: [Bool]) {
+  var counted = 0, remaining = 0
+  for edit entry in @entries {
+    remaining += is_dropped[counted..entry.node].count(flag => not flag)
+    counted = entry.node
+    entry.node = remaining
+  }
+}
+
 // Goes through a history from its start, and has the scope of the node that it has reached.
 pub type Replay { rest: [Entry], pub readonly scope: Scope }
 

@@ -1,9 +1,15 @@
-// Replaces the blank texts in containers with one stable indentation.
-import ./containers
+// Finds the blank texts in containers, and replaces them with one stable indentation.
+import ./containers { Kind }
 import ./document { Node }
 
 const spaces_per_level = 2
 const max_spaces = 80
+
+// Returns, for each node, whether it's a blank text in a container.
+pub fn find(nodes: [Node], kinds: [Kind]) -> List<Bool> {
+  is_contained = containers.find_contents(nodes, kinds)
+  List.filled_by(nodes.size, index => is_contained[index] and containers.is_blank(nodes[index]))
+}
 
 // Gives each of a container's children, and its end tag, a line of its own.
 pub fn indent(take nodes: List<Node>) -> List<Node> {

@@ -1,6 +1,8 @@
 // A document, along with what's needed to point to a place in its file.
 import system
+import ./containers
 import ./encoding
+import ./indentation
 import ./marks { Mark }
 import ./places { Cursor }
 import ./reader { Document }
@@ -12,6 +14,14 @@ pub fn Input.new(title: Str, bytes: [u8], marks: [Mark], ignore_comments: Bool =
   source = encoding.decode(bytes)
   document = reader.read(source, marks, ignore_comments)
   Input { title: "{system.unquoted_line(title)}", source, document }
+}
+
+// Leaves what's to be compared if indentation is ignored.
+pub fn drop_indentation(edit left: Input, edit right: Input) {
+  left_kinds = containers.find_kinds(left.document.nodes)
+  right_kinds = containers.find_kinds(right.document.nodes)
+  left.document.drop_nodes(indentation.find(left.document.nodes, left_kinds))
+  right.document.drop_nodes(indentation.find(right.document.nodes, right_kinds))
 }
 
 // Returns where a node starts, as in a.xml:3:5. An index past the last node is the file's end.

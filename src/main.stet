@@ -102,8 +102,10 @@ fn run(options: Options) -> u8 {
         fail Trouble { message: "only one of the files can be standard input" }
       }
 
-      left_input = load(left, marks, options.ignore_comments)
-      right_input = load(right, marks, options.ignore_comments)
+      var left_input = load(left, marks, options.ignore_comments)
+      var right_input = load(right, marks, options.ignore_comments)
+      if options.ignore_indent { input.drop_indentation(edit left_input, edit right_input) }
+
       if report.first_difference(left_input, right_input) is some(difference) {
         print(difference)
         return exit_different

@@ -371,3 +371,42 @@ test "tidy -i leaves a sentence alone, and an element with no child element" wit
       == printed("<r>\n  {sentence}\n  <q><a/>\u{A0}<a/></q>\n  <s> <!-- none --> </s>\n</r>")
   })
 }
+
+test "diff -i finds the difference between an indented file and a compact one" with scenarios {
+  with_tool(() => {
+    expect diff(
+      "<o xmlns=\"urn:acme:shop\">\n  <item q=\"1\">Nuts</item>\n  <total>10</total>\n</o>\n",
+      `<s:o xmlns:s="urn:acme:shop"><s:item q="1">Nuts</s:item><s:total>11</s:total></s:o>`,
+      "-i",
+    ) == differs("/o/total: the content", `3:10: text "10"`, `1:66: text "11"`)
+  })
+}
+
+test "diff -i -c ignores both, and -i alone still compares comments" with scenarios {
+  with_tool(() => {
+    indented = "<!-- generated at 09:14 -->\r\n"
+      + "<r>\r\n\t<a>10</a> <!-- net -->\r\n\t<b>\r\n\t\t<c/>\r\n\t</b>\r\n</r>\r\n"
+    expect diff(indented, "<r><a>1<!-- x -->0</a><b><c/></b></r>", "-i -c") == CommandResult {}
+    expect diff("<r>\n<a/>\n<!--x--></r>", "<r><a/></r>", "-i")
+      == differs("/r: the content", `3:1: comment "x"`, "1:8: the end of the element")
+  })
+}
+
+test "diff -i compares a blank text that isn't in a container" with scenarios {
+  with_tool(() => {
+    expect diff("<r> <sep> </sep> </r>", "<r><sep/></r>", "-i")
+      == differs("/r/sep: the content", `1:10: text " "`, "1:8: the end of the element")
+    expect diff("<p><b/> <i/>x</p>", "<p><b/><i/>x</p>", "-i")
+      == differs("/p: the content", `1:8: text " "`, "1:8: element i")
+  })
+}
+
+test "can't tell has each file's own declarations and places, with -i too" with scenarios {
+  with_tool(() => {
+    indented = "<r xmlns:p='1'>\n <a xmlns:p='2'>\n  <b/>\n </a>\n <c>p:T</c>\n</r>"
+    expect diff(indented, "<r xmlns:p='1'><a><b/></a><c>p:T</c></r>", "-i") == CommandResult {}
+    expect diff(indented, "<r><a><b/></a><c xmlns:p='2'>p:T</c></r>", "-i") == cant_tell(
+      `the text seems to use the prefix p, which is "1" at a.xml:5:5 and "2" at b.xml:1:30`
+    )
+  })
+}

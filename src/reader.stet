@@ -47,6 +47,26 @@ pub fn read(source: Str, marks: [Mark] = [], ignore_comments: Bool = false) -> D
   Document { nodes, offsets, history, warnings: noticed }
 }
 
+// Each node that's left keeps its place in the source, and the declarations that were in force.
+pub fn Document.drop_nodes(edit self, is_dropped: [Bool]) {
+  require is_dropped.size == @nodes.size
+
+  drop_flagged(edit @nodes, is_dropped)
+  drop_flagged(edit @offsets, is_dropped)
+  @history.drop_nodes(is_dropped)
+}
+
+fn drop_flagged<T>(edit items: List<T>, is_dropped: [Bool]) {
+  var count = 0
+  for at, flag in is_dropped {
+    if flag { continue }
+    items.swap(count, at)
+    count += 1
+  }
+
+  items.truncate(count)
+}
+
 // Passes each node to `handle`, with its offset and the declarations in force just after it, and
 // keeps none of them.
 pub fn each_node<E>(
