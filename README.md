@@ -59,7 +59,9 @@ Any other element keeps its own texts exactly, so `<sep> </sep>` still differs f
 `tidy -i` starts a new line for each of a container's children, and for its end tag. It indents by
 two spaces a level, up to 80 spaces.
 
-`diff -i` compares what's left once containers' blank texts are dropped.
+`diff -i` compares what's left once containers' blank texts are dropped. If an element is a
+container in one file and holds words in the other, it's compared as a container in both, so the
+report shows the words, or a real difference before them.
 
 ## Names in attribute values
 

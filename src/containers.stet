@@ -38,6 +38,34 @@ pub fn find_kinds(nodes: [Node]) -> List<Kind> {
   kinds
 }
 
+// Makes an element a container in both documents if it's one in either and holds words in the
+// other, so that diff shows the words and not the indentation before them. Elements are paired by
+// their order, which is right up to the first difference. Nothing after that is reported.
+pub fn look_past_words(
+  left: [Node],
+  edit left_kinds: [Kind],
+  right: [Node],
+  edit right_kinds: [Kind],
+) {
+  left_starts = starts(left)
+  right_starts = starts(right)
+  for number in 0..min(left_starts.size, right_starts.size) {
+    edit on_left = left_kinds[left_starts[number]]
+    edit on_right = right_kinds[right_starts[number]]
+    if on_left == :container and on_right == :sealed { on_right = :container }
+    if on_right == :container and on_left == :sealed { on_left = :container }
+  }
+}
+
+fn starts(nodes: [Node]) -> List<Size> {
+  var found = List<Size>()
+  for index, node in nodes {
+    if node is :start(_, _) { found.push(index) }
+  }
+
+  found
+}
+
 // Returns, for each node, whether it's a child of a container or a container's end.
 pub fn find_contents(nodes: [Node], kinds: [Kind]) -> List<Bool> {
   var is_contained = List<Bool>(), open = List<Kind>()

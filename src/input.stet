@@ -18,8 +18,15 @@ pub fn Input.new(title: Str, bytes: [u8], marks: [Mark], ignore_comments: Bool =
 
 // Leaves what's to be compared if indentation is ignored.
 pub fn drop_indentation(edit left: Input, edit right: Input) {
-  left_kinds = containers.find_kinds(left.document.nodes)
-  right_kinds = containers.find_kinds(right.document.nodes)
+  var left_kinds = containers.find_kinds(left.document.nodes)
+  var right_kinds = containers.find_kinds(right.document.nodes)
+  containers.look_past_words(
+    left.document.nodes,
+    edit left_kinds,
+    right.document.nodes,
+    edit right_kinds,
+  )
+
   left.document.drop_nodes(indentation.find(left.document.nodes, left_kinds))
   right.document.drop_nodes(indentation.find(right.document.nodes, right_kinds))
 }

@@ -410,3 +410,39 @@ test "can't tell has each file's own declarations and places, with -i too" with 
     )
   })
 }
+
+test "diff -i shows words that only one file has, and not the indentation" with scenarios {
+  with_tool(() => {
+    plain = "<r>\n  <a>\n    <b/>\n  </a>\n  <c/>\n</r>"
+    wordy = "<r>\n <a> <b/> </a>oops<c/>\n</r>"
+    expect diff(plain, wordy, "-i")
+      == differs("/r: the content", "5:3: element c", `2:15: text "oops"`)
+    expect diff(wordy, plain, "-i")
+      == differs("/r: the content", `2:15: text "oops"`, "5:3: element c")
+
+    // The words may be all that takes the place of the child elements.
+    expect diff("<r> <!--c--> <a/></r>", "<r> <!--c-->oops</r>", "-i")
+      == differs("/r: the content", "1:14: element a", `1:13: text "oops"`)
+  })
+}
+
+test "diff -i shows a real difference that comes before such words" with scenarios {
+  with_tool(() => {
+    expect diff("<r> <a> </a></r>", "<r>\t<a/>oops</r>", "-i")
+      == differs("/r/a: the content", `1:8: text " "`, "1:7: the end of the element")
+    expect diff("<r> <p> <b/>x</p></r>", "<r>\t<p><b/>x</p>oops</r>", "-i")
+      == differs("/r/p: the content", `1:8: text " "`, "1:8: element b")
+
+    // Inside an element that's looked past, it may be the other file that has words.
+    expect diff("<r><p> <b/>x</p></r>", "<r><p>\t<b/></p>oops</r>", "-i")
+      == differs("/r/p: the content", `1:12: text "x"`, "1:12: the end of the element")
+  })
+}
+
+test "diff -i doesn't look past words in what's a container in neither file" with scenarios {
+  start = each("<r xml:space='preserve'><p>", "<r>Both files have these<p>")
+  with_tool(() => {
+    expect diff("{start} <b/></p></r>", "{start}<b/>oops</p></r>", "-i")
+      == differs("/r/p: the content", `1:28: text " "`, "1:28: element b")
+  })
+}
