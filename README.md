@@ -51,7 +51,8 @@ mistake in a comment is still refused.
 **`--ignore-indent`** (or `-i`) ignores the blank texts in containers. A text is *blank* if it has
 only spaces, tabs, line feeds and carriage returns. Any other is *words*, even a no-break space. An
 element is a *container* if it has a child element, unless:
-- it, or an element around it, directly holds words; or
+- it, or an element around it, directly holds words;
+- it, or an element around it, is named by `--keep-space`; or
 - the nearest `xml:space` on it or around it is `preserve`. Only `preserve` and `default` count.
 
 Any other element keeps its own texts exactly, so `<sep> </sep>` still differs from `<sep/>`.
@@ -62,6 +63,12 @@ two spaces a level, up to 80 spaces.
 `diff -i` compares what's left once containers' blank texts are dropped. If an element is a
 container in one file and holds words in the other, it's compared as a container in both, so the
 report shows the words, or a real difference before them.
+
+**`-i` can't tell every sentence from a container.** Nothing in the file says that the space in
+`<p><b>red</b> <i>wine</i></p>` matters, so `tidy -i` replaces it, and `diff -i` finds no difference
+if it's missing. Name such an element with **`--keep-space`** (or `-k`), which can be repeated. It's
+written as for `--names` below: `p`, `'{urn:acme:doc}p'` or `xs:documentation`. A name that matches
+nothing isn't an error, and without `-i` the option has no effect.
 
 ## Names in attribute values
 

@@ -1,21 +1,23 @@
 // Decides which elements are containers, whose blank texts are only indentation.
 import ./document { Attribute, Node }
-import ./names
+import ./names { Name }
 
 // What an element would be if nothing around it were sealed.
 pub type Kind =
   | container
   | exact   // It keeps its own texts, since it has no child element or xml:space says to.
-  | sealed  // It keeps its own texts and all those inside it, since it holds words.
+  | sealed  // It keeps its own texts and all those inside it, since it holds words or is named.
 
 data Open { start: Size, is_preserved: Bool }
 
-// Returns each element's kind, at the index of its start.
-pub fn find_kinds(nodes: [Node]) -> List<Kind> {
+// Returns each element's kind, at the index of its start. `kept` has the names from --keep-space.
+pub fn find_kinds(nodes: [Node], kept: [Name]) -> List<Kind> {
   var kinds = List.filled(nodes.size, Kind.exact), open = List<Open>()
   for index, node in nodes {
     match node {
-      :start(_, attributes) => {
+      :start(name, attributes) => {
+        if kept.has(name) { kinds[index] = :sealed }
+
         var is_inherited = false
         if open.last() is some(parent) {
           is_inherited = parent.is_preserved
@@ -41,6 +43,7 @@ pub fn find_kinds(nodes: [Node]) -> List<Kind> {
 // Makes an element a container in both documents if it's one in either and holds words in the
 // other, so that diff shows the words and not the indentation before them. Elements are paired by
 // their order, which is right up to the first difference. Nothing after that is reported.
+// Before it, an element that --keep-space names is sealed in both, and so stays sealed.
 pub fn look_past_words(
   left: [Node],
   edit left_kinds: [Kind],

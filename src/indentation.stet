@@ -1,6 +1,7 @@
 // Finds the blank texts in containers, and replaces them with one stable indentation.
 import ./containers { Kind }
 import ./document { Node }
+import ./names { Name }
 
 const spaces_per_level = 2
 const max_spaces = 80
@@ -12,8 +13,8 @@ pub fn find(nodes: [Node], kinds: [Kind]) -> List<Bool> {
 }
 
 // Gives each of a container's children, and its end tag, a line of its own.
-pub fn indent(take nodes: List<Node>) -> List<Node> {
-  is_contained = containers.find_contents(nodes, containers.find_kinds(nodes))
+pub fn indent(take nodes: List<Node>, kept: [Name]) -> List<Node> {
+  is_contained = containers.find_contents(nodes, containers.find_kinds(nodes, kept))
   var indented = List<Node>(), depth = 0
   for index, node in take nodes {
     if node is :end { depth -= 1 }

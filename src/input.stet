@@ -4,6 +4,7 @@ import ./containers
 import ./encoding
 import ./indentation
 import ./marks { Mark }
+import ./names { Name }
 import ./places { Cursor }
 import ./reader { Document }
 
@@ -17,9 +18,9 @@ pub fn Input.new(title: Str, bytes: [u8], marks: [Mark], ignore_comments: Bool =
 }
 
 // Leaves what's to be compared if indentation is ignored.
-pub fn drop_indentation(edit left: Input, edit right: Input) {
-  var left_kinds = containers.find_kinds(left.document.nodes)
-  var right_kinds = containers.find_kinds(right.document.nodes)
+pub fn drop_indentation(edit left: Input, edit right: Input, kept: [Name]) {
+  var left_kinds = containers.find_kinds(left.document.nodes, kept)
+  var right_kinds = containers.find_kinds(right.document.nodes, kept)
   containers.look_past_words(
     left.document.nodes,
     edit left_kinds,

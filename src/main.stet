@@ -5,6 +5,7 @@ import system
 import ./indentation
 import ./input { Input }
 import ./marks { Mark }
+import ./names { Name }
 import ./report
 import ./tidy
 
@@ -14,6 +15,8 @@ data Options {
   names: List<Text>,
   ignore_comments: Bool,  // drop every comment
   ignore_indent: Bool,    // ignore the white space between elements, unless it's among words
+  // with -i, keep the white space in this element, as in p, {urn:doc}p or xs:documentation
+  keep_space: List<Text>,
   command: Command,
 }
 
@@ -25,6 +28,7 @@ Options is cli.Cli {
   names as "-n --names [ELEMENT@]ATTRIBUTE",
   ignore_comments as "-c --ignore-comments",
   ignore_indent as "-i --ignore-indent",
+  keep_space as "-k --keep-space ELEMENT",
   command as "COMMAND"
 }
 
@@ -84,6 +88,7 @@ fn run(options: Options) -> u8 {
   // It doesn't give up for any other reason than these.
   claim if fails {
     parse_mark failed _
+      or parse_kept failed _
       or load failed _
       or print failed _
       or report.first_doubt returned some(_)
@@ -91,10 +96,11 @@ fn run(options: Options) -> u8 {
   }
 
   marks = options.names.map(text => parse_mark(text))
+  kept = options.keep_space.map(text => parse_kept(text))
   match options.command {
     :tidy(file) => {
       var nodes = load(file, marks, options.ignore_comments).document.nodes
-      if options.ignore_indent { nodes = indentation.indent(nodes) }
+      if options.ignore_indent { nodes = indentation.indent(nodes, kept) }
       print(tidy.tidy(nodes, marks))
     }
     :diff(left, right) => {
@@ -104,7 +110,9 @@ fn run(options: Options) -> u8 {
 
       var left_input = load(left, marks, options.ignore_comments)
       var right_input = load(right, marks, options.ignore_comments)
-      if options.ignore_indent { input.drop_indentation(edit left_input, edit right_input) }
+      if options.ignore_indent {
+        input.drop_indentation(edit left_input, edit right_input, kept)
+      }
 
       if report.first_difference(left_input, right_input) is some(difference) {
         print(difference)
@@ -123,6 +131,12 @@ fn run(options: Options) -> u8 {
 fn parse_mark(text: Str) -> Mark {
   Mark.parse(text)
     else fail Trouble { message: "--names {text}: write each name as local or \{namespace}local" }
+}
+
+fn parse_kept(text: Str) -> Name {
+  marks.parse_name(text) else fail Trouble {
+    message: "--keep-space {text}: write the name as local or \{namespace}local",
+  }
 }
 
 fn load(file: cli.FileOrDash?, marks: [Mark], ignore_comments: Bool) -> Input {

@@ -446,3 +446,42 @@ test "diff -i doesn't look past words in what's a container in neither file" wit
       == differs("/r/p: the content", `1:28: text " "`, "1:28: element b")
   })
 }
+
+test "--keep-space and xml:space keep an element's white space" with scenarios {
+  with_tool(() => {
+    input = `<r><pre xml:space="preserve"> <a><b/> </a><t xml:space="default"><b/> </t></pre>`
+      + `<p xmlns="urn:acme:doc"><b>red</b> <i><u/></i></p><p><b/> <i/></p></r>`
+    output = """
+      <r>
+        <pre xml:space="preserve"> <a><b/> </a><t xml:space="default">
+            <b/>
+          </t></pre>
+        <doc:p xmlns:doc="urn:acme:doc"><doc:b>red</doc:b> <doc:i><doc:u/></doc:i></doc:p>
+        <p>
+          <b/>
+          <i/>
+        </p>
+      </r>
+      """
+    expect run_command(`tidy -i --keep-space {urn:acme:doc}p`, input: input) == printed(output)
+  })
+}
+
+test "--keep-space can be repeated, counts for diff, and overrules xml:space" with scenarios {
+  with_tool(() => {
+    spaced = "<p><q xml:space='default'><b>red</b> <i>wine</i></q></p>"
+    joined = spaced.replace("> <", "><")
+    expect diff(spaced, joined, "-i -k absent") == CommandResult {}
+    expect diff(spaced, joined, "-i -k absent -k p")
+      == differs("/p/q: the content", `1:37: text " "`, "1:37: element i")
+  })
+}
+
+test "without -i, --keep-space does nothing but refuse a badly written name" with scenarios {
+  command = each("tidy order.xml", "tidy -i order.xml", "diff order.xml order.xml")
+  with_tool(() => {
+    expect run_command("tidy -k item order.xml") == CommandResult { stdout: tidy_order }
+    expect run_command("-k p@a {command}")
+      == trouble(`--keep-space p@a: write the name as local or {namespace}local`)
+  })
+}

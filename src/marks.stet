@@ -22,6 +22,13 @@ pub fn Mark.covers(self, element: Name, attribute: Name) -> Bool {
   @attribute == attribute and (@element is none or @element == element)
 }
 
+// Reads one name, which is written as it is in a mark.
+pub fn parse_name(text: Str) -> Name? {
+  var input = scan.new(text)
+  name = try read_name(edit input)
+  if input.is_at_end() { name } else { none }
+}
+
 // Spells a name as it's written in a mark.
 pub fn spelling(name: Name) -> Text {
   Name(name.namespace.replace("}", "}}"), name.local).expanded()

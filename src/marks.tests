@@ -18,3 +18,11 @@ test "a mark covers only its attribute, on only its element" {
   expect anywhere.covers(each(a, b), a) and not anywhere.covers(a, each(b, Name("urn:x", "a")))
   expect on_b.covers(b, a) and not on_b.covers(each(a, Name("urn:x", "b")), a)
 }
+
+test "a name by itself is written as in a mark, and nothing may follow it" {
+  expect parse_name("p") == Name("", "p")
+  expect parse_name(`{mailto:a@b}}}p`) == Name("mailto:a@b}", "p")
+  expect parse_name("xs:documentation") == Name("http://www.w3.org/2001/XMLSchema", "documentation")
+  expect parse_name(each("", "p@", "p@a", `{urn:x}p@a`, "doc:p", "a b", `{urn:x`, `{urn:x}`))
+    is none
+}
