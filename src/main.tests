@@ -1,6 +1,7 @@
 // These tests run the real main on a simulated machine.
 import random
 import server/scenarios { CommandResult, run_command, start_command }
+import ./options_model
 import ./prefix_model
 
 const header = `<?xml version="1.0" encoding="UTF-8"?>` + "\n"
@@ -483,5 +484,51 @@ test "without -i, --keep-space does nothing but refuse a badly written name" wit
     expect run_command("tidy -k item order.xml") == CommandResult { stdout: tidy_order }
     expect run_command("-k p@a {command}")
       == trouble(`--keep-space p@a: write the name as local or {namespace}local`)
+  })
+}
+
+test "with any options, tidy prints the model's form, which stays as it is" (seed: u64)
+    with scenarios {
+  with_tool(() => {
+    var rng = random.new(seed)
+    for _ in 0..10 {
+      flags = options_model.random_flags(edit rng)
+      file = options_model.random_file(edit rng)
+      expected = flags.tidy_form(file)
+      for input in [file.messy_form(edit rng).source, expected] {
+        done = run_command("tidy {flags.arguments()}", input: input)
+        expect (done.exit_code, done.stdout) == (0, expected)
+      }
+    }
+  })
+}
+
+test "with any options, diff points to the model's difference, just if the tidy forms differ" (
+  seed: u64,
+) with scenarios {
+  with_tool(() => {
+    var rng = random.new(seed)
+    for _ in 0..10 {
+      flags = options_model.random_flags(edit rng)
+      file = options_model.random_file(edit rng)
+      var other = copy file
+      options_model.disturb(edit other.content, edit rng)
+
+      left = file.messy_form(edit rng)
+      right = other.messy_form(edit rng)
+      done = diff(left.source, right.source, flags.arguments())
+      if flags.tidy_form(file) == flags.tidy_form(other) {
+        expect done == CommandResult {}
+        continue
+      }
+
+      on_left = flags.compared(file, other)
+      on_right = flags.compared(other, file)
+      var first = 0
+      while on_left[first].1 == on_right[first].1 { first += 1 }
+      expect done.exit_code == 1
+      expect done.stdout.lines()[1..].map(line => "{line.words().first() else ""}")
+        == ["a.xml:{left.places[on_left[first].0]}:", "b.xml:{right.places[on_right[first].0]}:"]
+    }
   })
 }

@@ -143,7 +143,7 @@ pub fn File.tidy_form(self) -> Text {
 fn Content.tidy_form(self, used: [Space], declared: [Space]) -> Text {
   match self {
     :element(tree) => tree.tidy_form(used, declared)
-    :text(text) => symbols(text).map(symbol => symbol.in_text).join("")
+    :text(text) => escaped(text, symbol => symbol.in_text)
     :comment(text) => "<!--{text}-->"
     :instruction(text) => if text == "" { "<?go?>" } else { "<?go {text}?>" }
   }
@@ -164,7 +164,7 @@ fn Tree.tidy_form(self, used: [Space], outer: [Space]) -> Text {
     value = if is_marked(@label, each.label) {
       each.names.map(name => name.tidy_form(used)).join(" ")
     } else {
-      symbols(each.text).map(symbol => symbol.in_value).join("")
+      escaped(each.text, symbol => symbol.in_value)
     }
 
     out.add(" {each.label.tidy_form(used)}=\"{value}\"")
@@ -183,9 +183,17 @@ fn Space.prefix(self, used: [Space]) -> Text {
   if number == 1 { @word } else { "{@word}{number}" }
 }
 
-fn symbols(text: Str) -> List<Symbol> {
-  text.char_list()
-    .map(c => Symbol.all.first_where(each => each.itself == "{c}") else panic("unknown"))
+// A character that isn't one of the symbols stands for itself.
+fn escaped(text: Str, spell: fn(Symbol) -> Text) -> Text {
+  spelled = text.char_list().map(c => {
+    if Symbol.all.first_where(each => each.itself == "{c}") is some(symbol) {
+      spell(symbol)
+    } else {
+      "{c}"
+    }
+  })
+
+  spelled.join("")
 }
 
 // These are few, and include tidy prefixes, so that they often hide or pass for each other.
