@@ -49,6 +49,36 @@ check(
 )
 
 
+def check_options(options, messy, tidy):
+    for name, text in [("messy", messy), ("tidy", tidy), ("wordy", tidy[:-4] + "oops" + tidy[-4:])]:
+        with open(name, "w") as file:
+            file.write(text)
+    assert run("tidy", *options, "messy") == (0, HEADER + tidy + "\n")
+    assert run("diff", *options, "messy", "tidy") == (0, "")
+    code, report = run("diff", *options, "messy", "wordy")
+    assert code == 1 and report.endswith('oops"\n'), report
+
+
+check_options(
+    ["-i", "-c", "-k", "p"],
+    "<r>" + "\t<!--c--> <e xmlns:u='urn:unused'><p><b/> </p></e>" * 200_000 + "</r>",
+    "<r>" + "\n  <e>\n    <p><b/> </p>\n  </e>" * 200_000 + "\n</r>",
+)
+
+margins = ["\n" + " " * min(2 * level, 80) for level in range(300_000)]
+check_options(
+    ["-i"],
+    "<a> " * len(margins) + "<b/>" + "</a>" * len(margins),
+    "<a>"
+    + "".join(f"{margin}<a>" for margin in margins[1:])
+    + f"{margins[-1]}<b/>"
+    + "".join(f"{margin}</a>" for margin in reversed(margins)),
+)
+
+# These parts are all joined into one text.
+check_options(["-c"], "<r>" + "ab<!---->" * 2_000_000 + "<e/></r>", f"<r>{'ab' * 2_000_000}<e/></r>")
+
+
 def check_warnings(separator, place_of):
     """Gives each of many elements a warning of its own."""
     count = 400_000
