@@ -1,6 +1,7 @@
 // Decides which elements are containers, whose blank texts are only indentation.
 import ./document { Attribute, Node }
 import ./names { Name }
+import ./spacing
 
 // What an element would be if nothing around it were sealed.
 pub type Kind =
@@ -12,8 +13,18 @@ data Open { start: Size, is_preserved: Bool }
 
 // Returns each element's kind, at the index of its start. `kept` has the names from --keep-space.
 pub fn find_kinds(nodes: [Node], kept: [Name]) -> List<Kind> {
+  claim are_kinds(nodes, kept, nodes.size, result)
+
   var kinds = List.filled(nodes.size, Kind.exact), open = List<Open>()
   for index, node in nodes {
+    invariant are_kinds(nodes, kept, index, kinds)
+    invariant spacing.parent(nodes, index) == open.last()?.start
+    invariant every level, each in open {
+      each.start < index
+        and spacing.parent(nodes, each.start) == open.get(level - 1)?.start
+        and each.is_preserved == spacing.is_preserved(nodes, each.start)
+    }
+
     match node {
       :start(name, attributes) => {
         if kept.has(name) { kinds[index] = :sealed }
@@ -71,8 +82,34 @@ fn starts(nodes: [Node]) -> List<Size> {
 
 // Returns, for each node, whether it's a child of a container or a container's end.
 pub fn find_contents(nodes: [Node], kinds: [Kind]) -> List<Bool> {
+  claim result.size == nodes.size
+  claim every index, flag in result {
+    flag
+      == (spacing.parent(nodes, index) is some(start)
+        and kind_in_place(nodes, kinds, start) == :container)
+  }
+
   var is_contained = List<Bool>(), open = List<Kind>()
+  spec var open_starts = List<Int>()
   for index, node in nodes {
+    invariant is_contained.size == index and every at, flag in is_contained {
+      flag
+        == (spacing.parent(nodes, at) is some(start)
+          and kind_in_place(nodes, kinds, start) == :container)
+    }
+
+    invariant spacing.parent(nodes, index) == open_starts.last()
+    invariant open_starts.size == open.size and every level, start in open_starts {
+      spacing.parent(nodes, start) == open_starts.get(level - 1)
+        and open[level] == kind_in_place(nodes, kinds, start)
+    }
+
+    spec open_starts = match node {
+      :start(_, _) => open_starts + [index]
+      :end => open_starts[..max(open_starts.size - 1, 0)]
+      else => open_starts
+    }
+
     is_contained.push(open.last() is some(:container))
     if node is :end { _ = open.pop() }
     if node is :start(_, _) {
@@ -84,11 +121,16 @@ pub fn find_contents(nodes: [Node], kinds: [Kind]) -> List<Bool> {
 }
 
 pub fn is_blank(node: Node) -> Bool {
+  claim result == spacing.is_blank(node)
+
   node is :text(text) and text.bytes.all(byte => byte is ' ' | '\t' | '\n' | '\r')
 }
 
 // It's none if the element has no xml:space that counts.
 fn preserves_space(attributes: [Attribute]) -> Bool? {
+  claim (result == true) == spacing.has_space(attributes, "preserve")
+  claim (result == false) == spacing.has_space(attributes, "default")
+
   space = try attributes.first_where(attribute => {
     attribute.name.local == "space" and attribute.name.namespace.value == names.xml_namespace
   })
@@ -105,4 +147,43 @@ table means_preserve(value: Str) -> Bool? {
   "preserve" => true
   "default"  => false
   else       => none
+}
+
+// Each kind is what the first `count` nodes show it to be.
+pub spec fn are_kinds(nodes: [Node], kept: [Name], count: Int, kinds: [Kind]) -> Bool {
+  kinds.size == nodes.size and every element, kind in kinds {
+    kind
+      == if element >= count {
+        Kind.exact
+      } else if spacing.holds_words(nodes, count, element)
+          or spacing.is_named(nodes, kept, element) {
+            Kind.sealed
+          } else if spacing.has_child_element(nodes, count, element)
+              and not spacing.is_preserved(nodes, element) {
+                Kind.container
+              } else {
+                Kind.exact
+              }
+  }
+}
+
+pub spec fn kind_in_place(nodes: [Node], kinds: [Kind], element: Int) -> Kind {
+  decreases max(element, 0)
+
+  if spacing.parent(nodes, element) is some(outer)
+      and kind_in_place(nodes, kinds, outer) == :sealed {
+    return :sealed
+  }
+
+  kinds.get(element) else :exact
+}
+
+pub proof fn kinds_give_containers(nodes: [Node], kept: [Name], kinds: [Kind], element: Int) {
+  require are_kinds(nodes, kept, nodes.size, kinds) and 0 <= element < nodes.size
+  decreases element
+  claim (kind_in_place(nodes, kinds, element) == :sealed) == spacing.is_sealed(nodes, kept, element)
+
+  if spacing.parent(nodes, element) is some(outer) {
+    kinds_give_containers(nodes, kept, kinds, outer)
+  }
 }

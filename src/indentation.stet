@@ -2,6 +2,7 @@
 import ./containers { Kind }
 import ./document { Node }
 import ./names { Name }
+import ./spacing
 
 const spaces_per_level = 2
 const max_spaces = 80
@@ -14,9 +15,18 @@ pub fn find(nodes: [Node], kinds: [Kind]) -> List<Bool> {
 
 // Gives each of a container's children, and its end tag, a line of its own.
 pub fn indent(take nodes: List<Node>, kept: [Name]) -> List<Node> {
-  is_contained = containers.find_contents(nodes, containers.find_kinds(nodes, kept))
+  // All that's dropped or added is blank text.
+  claim spacing.substance(result) == spacing.substance(old nodes)
+
+  // That only happens in containers, and none of the blank texts that they had is left.
+  claim is_indented(old nodes, kept, (old nodes).size, result)
+
+  is_contained = find_in_containers(nodes, kept)
   var indented = List<Node>(), depth = 0
   for index, node in take nodes {
+    invariant spacing.substance(indented) == spacing.substance((old nodes)[..index])
+    invariant is_indented(old nodes, kept, index, indented)
+
     if node is :end { depth -= 1 }
     if is_contained[index] {
       if containers.is_blank(node) { continue }
@@ -30,6 +40,39 @@ pub fn indent(take nodes: List<Node>, kept: [Name]) -> List<Node> {
   indented
 }
 
+fn find_in_containers(nodes: [Node], kept: [Name]) -> List<Bool> {
+  claim result.size == nodes.size
+  claim every index, flag in result { flag == spacing.is_in_container(nodes, kept, index) }
+
+  kinds = containers.find_kinds(nodes, kept)
+  prove every element in 0..nodes.size {
+    (containers.kind_in_place(nodes, kinds, element) == :sealed)
+      == spacing.is_sealed(nodes, kept, element)
+  } by {
+    containers.kinds_give_containers(nodes, kept, kinds, element)
+  }
+
+  containers.find_contents(nodes, kinds)
+}
+
 fn line_break(depth: Int) -> Node {
+  claim spacing.is_blank(result)
+
   :text("\n" + " ".repeat(min(depth * spaces_per_level, max_spaces)))
+}
+
+// `indented` has the first `count` nodes. In a container, it lacks each blank text, and has one
+// before each other node.
+spec fn is_indented(nodes: [Node], kept: [Name], count: Int, indented: [Node]) -> Bool {
+  if not 0 < count <= nodes.size { return indented.is_empty() }
+  is_contained = spacing.is_in_container(nodes, kept, count - 1)
+  if is_contained and spacing.is_blank(nodes[count - 1]) {
+    return is_indented(nodes, kept, count - 1, indented)
+  }
+
+  start = indented.size - if is_contained { 2 } else { 1 }
+  start >= 0
+    and indented[indented.size - 1] == nodes[count - 1]
+    and (not is_contained or spacing.is_blank(indented[start]))
+    and is_indented(nodes, kept, count - 1, indented[..start])
 }
