@@ -20,6 +20,14 @@ pub fn each_token<E>(source: Str, ignore_comments: Bool, handle: fn(take Token, 
 
 // Returns false for a token that ends the text, and has to be passed on.
 fn Joined.absorb(edit self, token: Token, offset: Size) -> Bool {
+  // Only a comment is dropped. A text is added whole, and the first of them gives the place.
+  claim result == (token is :comment(_) | :text(_))
+  claim match token {
+    :text(part) => @text.bytes == (old @text).bytes + part.bytes
+      and @offset == if (old @text).is_empty() { offset } else { old @offset }
+    else => self == old self
+  }
+
   match token {
     :comment(_) => true
     :text(part) => {

@@ -9,6 +9,9 @@ const max_spaces = 80
 
 // Returns, for each node, whether it's a blank text in a container.
 pub fn find(nodes: [Node], kinds: [Kind]) -> List<Bool> {
+  claim result.size == nodes.size
+  claim every index, flag in result { not flag or spacing.is_blank(nodes[index]) }
+
   is_contained = containers.find_contents(nodes, kinds)
   List.filled_by(nodes.size, index => is_contained[index] and containers.is_blank(nodes[index]))
 }

@@ -1,12 +1,14 @@
 // A document, along with what's needed to point to a place in its file.
 import system
-import ./containers
+import ./containers { Kind }
+import ./document { Node }
 import ./encoding
 import ./indentation
 import ./marks { Mark }
 import ./names { Name }
 import ./places { Cursor }
 import ./reader { Document }
+import ./spacing
 
 // The title has its control characters escaped, so that it's safe to print.
 pub type Input { title: Text, source: Text, pub readonly document: Document }
@@ -19,6 +21,10 @@ pub fn Input.new(title: Str, bytes: [u8], marks: [Mark], ignore_comments: Bool =
 
 // Leaves what's to be compared if indentation is ignored.
 pub fn drop_indentation(edit left: Input, edit right: Input, kept: [Name]) {
+  // Nothing but blank text is hidden from the comparison.
+  claim spacing.substance(left.document.nodes) == spacing.substance(old left.document.nodes)
+  claim spacing.substance(right.document.nodes) == spacing.substance(old right.document.nodes)
+
   var left_kinds = containers.find_kinds(left.document.nodes, kept)
   var right_kinds = containers.find_kinds(right.document.nodes, kept)
   containers.look_past_words(
@@ -28,8 +34,25 @@ pub fn drop_indentation(edit left: Input, edit right: Input, kept: [Name]) {
     edit right_kinds,
   )
 
-  left.document.drop_nodes(indentation.find(left.document.nodes, left_kinds))
-  right.document.drop_nodes(indentation.find(right.document.nodes, right_kinds))
+  left.drop_blanks(left_kinds)
+  right.drop_blanks(right_kinds)
+}
+
+fn Input.drop_blanks(edit self, kinds: [Kind]) {
+  claim spacing.substance(@document.nodes) == spacing.substance(old @document.nodes)
+
+  is_dropped = indentation.find(@document.nodes, kinds)
+  proof blanks_have_no_substance(@document.nodes, is_dropped, is_dropped.size)
+  @document.drop_nodes(is_dropped)
+}
+
+proof fn blanks_have_no_substance(nodes: [Node], flags: [Bool], count: Int) {
+  require flags.size == nodes.size and 0 <= count <= nodes.size
+  require every index, flag in flags { not flag or spacing.is_blank(nodes[index]) }
+  claim spacing.substance(reader.unflagged(nodes, flags, count))
+    == spacing.substance(nodes[..count])
+
+  if count > 0 { blanks_have_no_substance(nodes, flags, count - 1) }
 }
 
 // Returns where a node starts, as in a.xml:3:5. An index past the last node is the file's end.

@@ -85,6 +85,11 @@ fn run(options: Options) -> u8 {
     }
   }
 
+  // No text is dropped or added as indentation unless -i was given.
+  claim if not options.ignore_indent {
+    indentation.indent never called and input.drop_indentation never called
+  }
+
   // It doesn't give up for any other reason than these.
   claim if fails {
     parse_mark failed _

@@ -50,21 +50,40 @@ pub fn read(source: Str, marks: [Mark] = [], ignore_comments: Bool = false) -> D
 // Each node that's left keeps its place in the source, and the declarations that were in force.
 pub fn Document.drop_nodes(edit self, is_dropped: [Bool]) {
   require is_dropped.size == @nodes.size
+  claim @nodes == unflagged(old @nodes, is_dropped, is_dropped.size)
+  claim @offsets == unflagged(old @offsets, is_dropped, is_dropped.size)
 
   drop_flagged(edit @nodes, is_dropped)
   drop_flagged(edit @offsets, is_dropped)
   @history.drop_nodes(is_dropped)
 }
 
-fn drop_flagged<T>(edit items: List<T>, is_dropped: [Bool]) {
+fn drop_flagged<T: Equal>(edit items: List<T>, is_dropped: [Bool]) {
+  require is_dropped.size == items.size
+  claim items == unflagged(old items, is_dropped, is_dropped.size)
+
   var count = 0
   for at, flag in is_dropped {
+    invariant count <= at and items.size == is_dropped.size and items[at..] == (old items)[at..]
+    invariant items[..count] == unflagged(old items, is_dropped, at)
+
     if flag { continue }
     items.swap(count, at)
     count += 1
   }
 
   items.truncate(count)
+}
+
+// Those of the first `count` items that aren't flagged, in order.
+pub spec fn unflagged<T: Exact>(items: [T], flags: [Bool], count: Int) -> [T] {
+  claim if 0 <= count <= min(items.size, flags.size) {
+    result.size == flags[..count].count(flag => not flag)
+  }
+
+  if not 0 < count <= min(items.size, flags.size) { return [] }
+  earlier = unflagged(items, flags, count - 1)
+  if flags[count - 1] { earlier } else { earlier + [items[count - 1]] }
 }
 
 // Passes each node to `handle`, with its offset and the declarations in force just after it, and
