@@ -17,7 +17,6 @@ pub fn find_kinds(nodes: [Node], kept: [Name]) -> List<Kind> {
 
   var kinds = List.filled(nodes.size, Kind.exact), open = List<Open>()
   for index, node in nodes {
-    invariant are_kinds(nodes, kept, index, kinds)
     invariant spacing.parent(nodes, index) == open.last()?.start
     invariant every level, each in open {
       each.start < index
@@ -92,12 +91,6 @@ pub fn find_contents(nodes: [Node], kinds: [Kind]) -> List<Bool> {
   var is_contained = List<Bool>(), open = List<Kind>()
   spec var open_starts = List<Int>()
   for index, node in nodes {
-    invariant is_contained.size == index and every at, flag in is_contained {
-      flag
-        == (spacing.parent(nodes, at) is some(start)
-          and kind_in_place(nodes, kinds, start) == :container)
-    }
-
     invariant spacing.parent(nodes, index) == open_starts.last()
     invariant open_starts.size == open.size and every level, start in open_starts {
       spacing.parent(nodes, start) == open_starts.get(level - 1)

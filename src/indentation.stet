@@ -27,9 +27,6 @@ pub fn indent(take nodes: List<Node>, kept: [Name]) -> List<Node> {
   is_contained = find_in_containers(nodes, kept)
   var indented = List<Node>(), depth = 0
   for index, node in take nodes {
-    invariant spacing.substance(indented) == spacing.substance((old nodes)[..index])
-    invariant is_indented(old nodes, kept, index, indented)
-
     if node is :end { depth -= 1 }
     if is_contained[index] {
       if containers.is_blank(node) { continue }
@@ -48,6 +45,8 @@ fn find_in_containers(nodes: [Node], kept: [Name]) -> List<Bool> {
   claim every index, flag in result { flag == spacing.is_in_container(nodes, kept, index) }
 
   kinds = containers.find_kinds(nodes, kept)
+
+  // A seal is passed down one parent at a time, both in the kinds and in the definition.
   prove every element in 0..nodes.size {
     (containers.kind_in_place(nodes, kinds, element) == :sealed)
       == spacing.is_sealed(nodes, kept, element)

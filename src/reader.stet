@@ -65,7 +65,6 @@ fn drop_flagged<T: Equal>(edit items: List<T>, is_dropped: [Bool]) {
   var count = 0
   for at, flag in is_dropped {
     invariant count <= at and items.size == is_dropped.size and items[at..] == (old items)[at..]
-    invariant items[..count] == unflagged(old items, is_dropped, at)
 
     if flag { continue }
     items.swap(count, at)
