@@ -28,6 +28,7 @@ ones is no difference.
 A namespace's address can have up to 2000 characters, counted after unescaping. Both commands refuse
 a document that declares a longer one, even if it's unused. Documents are held in memory: tidying
 100 MB of small elements takes about 4 seconds and 1.5 GB, and comparing two such files 2.7 GB.
+`tidy -i` also holds the lines that it adds, which took 12 GB for 100 MB of empty elements, 40 deep.
 
 ## The stable form
 
@@ -109,8 +110,8 @@ file declares there doesn't count.
 
 The proofs start once a file has been decoded and split into tags, texts, comments and
 instructions. They're about runs that finish, and don't rule out a crash. Some of what joins the
-proved steps is only tested: that a command reads the files and uses the marks that it was given,
-that every node that's read is kept, and that printing writes all of its bytes.
+proved steps is only tested: that a command reads the files and uses the marks and options that it
+was given, that every node that's read is kept, and that printing writes all of its bytes.
 
 **Proved of reading** (src/meanings.stet says what names mean):
 - A prefix means what its innermost declaration says. A declaration is in force from its element's
@@ -134,9 +135,20 @@ that every node that's read is kept, and that printing writes all of its bytes.
 - An escaped text or value stands for just the characters that it was made from, and can't be taken
   for markup.
 
+**Proved of the options** (src/spacing.stet says what's blank, and what's a container):
+- The indenting for `tidy -i` drops just the blank texts in containers. It adds one blank text
+  before each of a container's other children and before its end tag, and changes nothing else.
+  Which white space it adds is only tested.
+- `diff -i` only drops blank texts, and each node that's left keeps its place in the file. Which
+  blank texts it drops, and which declarations are in force at what's left, are only tested.
+- Without `-i`, neither of those steps is run.
+- `-c` holds back only comments and texts. It joins the texts whole and in order, with the place of
+  the first. That it then passes on that text, and all the rest, is only tested.
+
 **Proved of the commands:**
-- `diff` has a report exactly when the two documents, as they were read, differ, and only exits with
-  0 if it has none, and its search for a prefix with two meanings found nothing.
+- `diff` has a report exactly when the two documents differ, as they were read and after what the
+  options drop. It only exits with 0 if it has none, and its search for a prefix with two meanings
+  found nothing.
 - The report is made for the first node that differs, and has the line and column where the parser
   says that node starts. The search of two sorted lists of attributes finds the first that differs.
   The report's path and its wording of each side are only tested.
@@ -148,20 +160,24 @@ that every node that's read is kept, and that printing writes all of its bytes.
 - If decoding or reading refuses a document, the command fails and prints nothing on standard
   output. Otherwise it prints at most one tidy form or one report there.
 - `tidy` only succeeds once it has printed, and `diff` only exits with 1 once it has. They only fail
-  for a bad mark, a file that's unreadable or refused, lost output, `diff - -`, or a prefix
-  that the search found. `diff` only says that it can't tell if it has no report.
+  for a bad mark or `--keep-space` name, a file that's unreadable or refused, lost output,
+  `diff - -`, or a prefix that the search found. `diff` only says that it can't tell if it has no
+  report.
 
 **Checked on every run:** before `tidy` prints anything, it reads its own output back, and stops
-unless that has the same names, values, text, comments and instructions as it read from the input.
-That's what covers the output beyond its start tags. It uses the same parser for both, and the check
-itself is only tested.
+unless that has the same names, values, text, comments and instructions as it read from the input,
+with the changes that `-c` and `-i` make. That's what covers the output beyond its start tags. It
+uses the same parser for both, and the check itself is only tested.
 
 **Only tested:** decoding and parsing, which documents are accepted and refused, the places of nodes
-and mistakes, reading `--names`, which word a prefix gets, the warnings, that tidying twice changes
-nothing, and speed.
+and mistakes, reading `--names` and `--keep-space`, which word a prefix gets, the warnings, that
+tidying twice changes nothing, that documents that differ only in what the options ignore tidy
+alike, that `diff` exits with 1 exactly when the tidy forms differ, and speed.
 - A plain model gives the exact output, and the place of the first difference, for random spellings
   of random documents. They have clashing prefixes, `xml:` names, comments, instructions and marks.
 - Another gives `diff`'s answer for random pairs of documents that differ only in declarations.
+- A third gives the output and the place of the first difference under any mix of `-c`, `-i` and
+  `-k`, for random documents with blank texts, words and `xml:space`.
 - Expat has to agree on 6,000 randomly edited documents and prologs: on which are refused, on what
   they say, on the names in marked values, and on where the output's declarations belong.
-- Large documents are long, deep, wide, full of warnings, or have the longest address.
+- Large documents are long, deep, wide, full of warnings or comments, or have the longest address.
