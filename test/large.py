@@ -76,7 +76,8 @@ check_options(
 )
 
 # These parts are all joined into one text.
-check_options(["-c"], "<r>" + "ab<!---->" * 2_000_000 + "<e/></r>", f"<r>{'ab' * 2_000_000}<e/></r>")
+parts = 2_000_000
+check_options(["-c"], f"<r>{'ab<!---->' * parts}<e/></r>", f"<r>{'ab' * parts}<e/></r>")
 
 
 def check_warnings(separator, place_of):
