@@ -1,13 +1,15 @@
 # Notes
 
 ## Open questions
-- **Does `xml:space` still count if `--names` marks it?** Its value is then a name, so `preserve`
-  under a default namespace is the same as `p:preserve`, and both have to tidy alike. It counts if
-  it's one name whose local part is `preserve` or `default`. The alternative is to count only a
-  name in no namespace, which would drop white space that the document asked to keep.
-- **Should `diff -i` look past words in an element that has `xml:space="preserve"`?** It doesn't,
-  since that element is a container in neither file. So if only one file has words there, the
-  report can show the indentation of an `xml:space="default"` element that comes before them.
+- **What should `-p =ADDRESS` do where a default namespace can't say the same thing?** An attribute
+  in that namespace needs a prefix, and a name in no namespace can't be written under a default.
+  `tidy` writes `xmlns=""` where that's enough. Otherwise rules 1, 3 and 4 win: the namespace keeps
+  a prefix in the whole document, with a warning. The alternatives are to refuse the document, or
+  to loosen rule 3 and declare the namespace more than once.
+- **What if I ask for one prefix for two namespaces, and a document uses both?** Rule 3 wins: the
+  address that sorts first gets it, and the other gets a number and a warning. Of several that ask
+  to be the default, it's the first that can be. It isn't an error, since a folder may need
+  `-p =…Invoice-2 -p =…CreditNote-2`. The alternative is to let the last option win.
 
 ## Rules that must always hold
 1. Tidying never changes what my document says. Every element and attribute keeps its namespace
@@ -16,7 +18,7 @@
 2. Documents that differ only in prefixes, attribute order, escaping or what the options ignore come
    out as identical bytes, and tidying those bytes again with the same options changes nothing.
 3. Each namespace has one prefix, which no other namespace has. It's declared where it's needed,
-   and no unused declaration is left.
+   and no unused declaration is left. The default namespace's prefix is the empty one.
 4. A name in an attribute value that I marked still names the same thing afterward.
 5. Two files are called the same only if they say the same thing, apart from what the options
    ignore. Otherwise I'm shown the first place where they don't, by its line and column in the file
@@ -33,7 +35,15 @@
   nothing else. So `bücher` isn't. Nor are words such as `http`, `com` and `schema`, customary
   prefixes, or words that start with `xml`. An address with none gets `ns`.
 - If several namespaces want the same prefix, the address that sorts first gets it, and the others
-  add 2, 3 and so on.
+  add 2, 3 and so on. But one that I asked for with `--prefix` comes before any other, even a
+  customary one, and no number makes a prefix that was given that way.
+- `--prefix` for an address that the document doesn't use doesn't reserve the prefix.
+- A namespace that can't be the default gets the word in its address, after all the others have
+  theirs.
+- `xmlns=""` goes on each outermost element, under the default's declaration, whose own name or
+  marked value has a name in no namespace. It comes before the other declarations.
+- XML's own namespace is always `xml`. Asking for another prefix gets a warning if it's used.
+- A badly written `--prefix` is an error even if a later one gives the same address.
 - Addresses are compared character by character, so `http://a/` and `HTTP://a` are two namespaces.
 - So are names, values and text. An `é` differs from an `e` with a combining accent, though they
   look alike in a report.
@@ -58,7 +68,10 @@
 - An unmarked `xsi:type` has no prefix if it has no colon. `xmlns=""` is the same as no default.
 - An unmarked `xsi:type="p"`, where `p` is a declared prefix, gets the warning that advises
   `--names`. `diff` takes it as a use of both the default namespace and `p`.
-- An unmarked `xml:space` has to be exactly `preserve` or `default`, with no space around it.
+- An unmarked `xml:space` has to be exactly `preserve` or `default`, with no space around it. A
+  marked one counts if it's one name with that local part, in any namespace.
+- `diff -i` doesn't look past words in an element that has `xml:space="preserve"`, so a report can
+  show the indentation of an `xml:space="default"` element that comes before them.
 - If an element is a container in one file and holds words in the other, `diff -i` ignores its blank
   texts in both, even if it has no child element where it holds the words.
 - A badly written `--keep-space` name is an error even without `-i`.
@@ -66,3 +79,4 @@
   characters in a file's name are escaped too.
 - Warnings go to standard error and don't change the exit code. Each file gets at most one for each
   attribute name, and one for all of its text. An address in a warning is cut to 500 characters.
+  `tidy` adds one for each `--prefix` that it can't follow, which repeats that option in full.
