@@ -3,6 +3,7 @@ import ./document { Node }
 import ./names
 import ./placement
 import ./prefixes
+import ./wishes { Wishes }
 
 pub type Layout {
   pub readonly prefix_of: Map<Text, Text>,
@@ -10,13 +11,16 @@ pub type Layout {
   pub readonly declared_at: Map<Size, List<Text>>,
 }
 
-pub fn Layout.new(nodes: [Node]) -> Layout {
+pub fn Layout.new(nodes: [Node], wished: Wishes) -> Layout {
   // Each namespace that's used has its own prefix, and is declared once, at its home. No other is.
   claim result.fits(nodes)
 
   homes = placement.find_homes(nodes)
   namespaces = homes.keys().sorted()
-  Layout { prefix_of: prefixes.choose(namespaces), declared_at: group_by_home(namespaces, homes) }
+  Layout {
+    prefix_of: prefixes.choose(namespaces, wished),
+    declared_at: group_by_home(namespaces, homes),
+  }
 }
 
 fn group_by_home(namespaces: [Text], homes: Map<Text, Size>) -> Map<Size, List<Text>> {

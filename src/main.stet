@@ -8,6 +8,7 @@ import ./marks { Mark }
 import ./names { Name }
 import ./report
 import ./tidy
+import ./wishes { Wishes }
 
 // Rewrites XML into one stable form, whatever its prefixes, attribute order and escapes.
 data Options {
@@ -17,6 +18,7 @@ data Options {
   ignore_indent: Bool,    // ignore the white space between elements, unless it's among words
   // with -i, keep the white space in this element, as in p, {urn:doc}p or xs:documentation
   keep_space: List<Text>,
+  prefix: List<Text>,  // have tidy use this prefix for this namespace
   command: Command,
 }
 
@@ -29,6 +31,7 @@ Options is cli.Cli {
   ignore_comments as "-c --ignore-comments",
   ignore_indent as "-i --ignore-indent",
   keep_space as "-k --keep-space ELEMENT",
+  prefix as "-p --prefix PREFIX=ADDRESS",
   command as "COMMAND"
 }
 
@@ -54,7 +57,7 @@ fn run(options: Options) -> u8 {
   // All that's printed is one whole tidy form, or one whole report.
   claim print.calls.size <= 1
   claim before print(bytes) {
-    (any tidy.tidy(_, _) returned output { output == bytes })
+    (any tidy.tidy(_, _, _) returned output { output == bytes })
       or any report.first_difference(_, _) returned found {
         found is some(text) and text.bytes == bytes
       }
@@ -94,6 +97,7 @@ fn run(options: Options) -> u8 {
   claim if fails {
     parse_mark failed _
       or parse_kept failed _
+      or parse_wishes failed _
       or load failed _
       or print failed _
       or report.first_doubt returned some(_)
@@ -102,11 +106,12 @@ fn run(options: Options) -> u8 {
 
   marks = options.names.map(text => parse_mark(text))
   kept = options.keep_space.map(text => parse_kept(text))
+  wished = parse_wishes(options.prefix)
   match options.command {
     :tidy(file) => {
       var nodes = load(file, marks, options.ignore_comments).document.nodes
       if options.ignore_indent { nodes = indentation.indent(nodes, kept) }
-      print(tidy.tidy(nodes, marks))
+      print(tidy.tidy(nodes, marks, wished))
     }
     :diff(left, right) => {
       if left.file() is none and right.file() is none {
@@ -141,6 +146,12 @@ fn parse_mark(text: Str) -> Mark {
 fn parse_kept(text: Str) -> Name {
   marks.parse_name(text) else fail Trouble {
     message: "--keep-space {text}: write the name as local or \{namespace}local",
+  }
+}
+
+fn parse_wishes(arguments: [Text]) -> Wishes {
+  wishes.parse(arguments) catch bad {
+    fail Trouble { message: "--prefix {bad.argument}: {bad.reason}" }
   }
 }
 

@@ -532,3 +532,44 @@ test "with any options, diff points to the model's difference, just if the tidy 
     }
   })
 }
+
+test "--prefix renames a namespace, and the last one for an address counts" with scenarios {
+  with_tool(() => {
+    options = "-p first=urn:tax -p Z.1=http://acme.example/ns?v=1&x -p u=urn:unused -p b=urn:tax"
+    input = `<p:a xmlns:p="http://acme.example/ns?v=1&amp;x" xmlns:q="urn:tax" `
+      + `xmlns:u="urn:unused" q:n="2" p:n="1"/>`
+    expect run_command("tidy {options}", input: input) == printed(
+      `<Z.1:a xmlns:Z.1="http://acme.example/ns?v=1&amp;x" xmlns:b="urn:tax" Z.1:n="1" b:n="2"/>`
+    )
+  })
+}
+
+test "a namespace that's named leaves its word to another" with scenarios {
+  with_tool(() => {
+    input = `<a xmlns="urn:shop:1"><b xmlns="urn:shop:2"/></a>`
+    expect run_command("tidy -p old=urn:shop:1", input: input)
+      == printed(`<old:a xmlns:old="urn:shop:1"><shop:b xmlns:shop="urn:shop:2"/></old:a>`)
+  })
+}
+
+test "both commands refuse a badly written --prefix" with scenarios {
+  command = each("tidy order.xml", "diff order.xml order.xml")
+  (argument, reason) = each(
+    ("urn:shop", "write it as PREFIX=ADDRESS"),
+    ("s=", "the address can't be empty"),
+    ("a:b=urn:shop", "the prefix has to be an XML name with no colon"),
+    ("XmlShop=urn:shop", "the prefix can't start with xml"),
+  )
+  with_tool(() => {
+    expect run_command("{command} -p {argument}") == trouble("--prefix {argument}: {reason}")
+  })
+}
+
+test "--names and --keep-space don't know the user's prefixes" with scenarios {
+  with_tool(() => {
+    expect run_command("tidy -p s=urn:shop -n s:id order.xml")
+      == trouble(`--names s:id: write each name as local or {namespace}local`)
+    expect run_command("tidy -p s=urn:shop -k s:item order.xml")
+      == trouble(`--keep-space s:item: write the name as local or {namespace}local`)
+  })
+}

@@ -1,7 +1,8 @@
-// Chooses a prefix for each namespace. It sees only addresses, so the prefixes that a document came
-// with can't affect the choice. A prefix is made from its address, and not from a running count, so
-// that adding a namespace to a document seldom renames the others.
+// Chooses a prefix for each namespace. It sees only addresses and the user's wishes, so the
+// prefixes that a document came with can't affect the choice. A prefix is made from its address,
+// and not from a running count, so that adding a namespace to a document seldom renames the others.
 import ./names
+import ./wishes { Wishes }
 
 pub table Customary | namespace: Str {
   xml               | names.xml_namespace
@@ -25,20 +26,31 @@ const not_letters = ascii_set_where(c => c is not 'a'..='z')
 const min_letters = 3
 const max_letters = 12
 
-// Returns each namespace's prefix. Where several want the same word, the address that sorts first
-// gets it, and the others add 2, 3 and so on.
-pub fn choose(namespaces: [Text]) -> Map<Text, Text> {
+// Returns each namespace's prefix. The user's wishes come first. Where several want the same word,
+// the address that sorts first gets it, and the others add 2, 3 and so on.
+pub fn choose(namespaces: [Text], wished: Wishes = Map()) -> Map<Text, Text> {
   // Every namespace gets a prefix, and no two get the same one.
   claim every namespace in namespaces { result.has(namespace) }
   claim every a, first in result {
     every b, second in result { a == b or first != second }
   }
 
+  sorted = namespaces.sorted()
   var chosen = Map<Text, Text>(), taken = Set<Text>(), last_numbers = Map<Text, Int>()
-  for namespace in namespaces.sorted() {
+  for namespace in sorted {
     invariant every _, given in chosen { taken.has(given) }
 
-    word = word_for(namespace)
+    if wish_for(namespace, wished) is some(prefix) and not taken.has(prefix) {
+      taken.add(prefix)
+      chosen[namespace] = prefix
+    }
+  }
+
+  for namespace in sorted {
+    invariant every _, given in chosen { taken.has(given) }
+
+    if chosen.has(namespace) { continue }
+    word = wish_for(namespace, wished) else word_for(namespace)
     edit number = last_numbers.get_or_insert(word, 1)
     var prefix = word
     while taken.has(prefix) {
@@ -51,6 +63,11 @@ pub fn choose(namespaces: [Text]) -> Map<Text, Text> {
   }
 
   chosen
+}
+
+// XML allows its own namespace no prefix but xml.
+fn wish_for(namespace: Str, wished: Wishes) -> Text? {
+  if namespace == names.xml_namespace { none } else { wished.get(namespace) }
 }
 
 fn word_for(namespace: Str) -> Text {

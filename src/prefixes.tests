@@ -51,3 +51,25 @@ test "any address gets a prefix that may be declared" (namespace: Text) {
   expect names.is_local_name(prefix)
   expect prefix.starts_with("xml") == (namespace == names.xml_namespace)
 }
+
+test "a wish comes before any word or number, and only counts if its address is used" {
+  namespaces: List<Text> = [Customary.xs.namespace, "urn:shop:1", "urn:shop:2", "urn:tax"]
+  (arguments, expected) = each(
+    ("xsd=http://www.w3.org/2001/XMLSchema", "xsd shop shop2 tax"),
+    ("old=urn:shop:1", "xs old shop tax"),
+    ("shop=urn:tax", "xs shop2 shop3 shop"),
+    ("shop2=urn:tax", "xs shop shop3 shop2"),
+    ("xs=urn:tax", "xs2 shop shop2 xs"),
+    ("shop=urn:unused", "xs shop shop2 tax"),
+    ("a=urn:tax a=urn:unused a=urn:shop:1", "xs a shop a2"),
+    ("a=urn:shop:1 a=urn:shop:2 a2=urn:tax", "xs a a3 a2"),
+  )
+  chosen = choose(namespaces, wishes.parse(arguments.words().map(word => "{word}")))
+  expect namespaces.map(namespace => chosen[namespace]).join(" ") == expected
+}
+
+test "XML's own namespace keeps its prefix, and leaves the wish to others" {
+  wished = wishes.parse(["a={names.xml_namespace}", "a=urn:tax"])
+  expect choose([names.xml_namespace, "urn:tax"], wished)
+    == Map.of_pairs([(names.xml_namespace, "xml"), ("urn:tax", "a")])
+}

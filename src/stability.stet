@@ -7,6 +7,7 @@ import ./meanings { Tag }
 import ./names { Name }
 import ./report
 import ./tidy
+import ./wishes { Wishes }
 
 // Two start tags give the same node if their names and attributes mean the same, whatever prefixes
 // and declarations they use, and whatever order their attributes are in.
@@ -62,9 +63,9 @@ proof fn is_in_node(
 }
 
 // Documents that diff calls the same are tidied into identical bytes.
-pub proof fn same_documents_tidy_alike(left: Input, right: Input, marked: [Mark]) {
+pub proof fn same_documents_tidy_alike(left: Input, right: Input, marked: [Mark], wished: Wishes) {
   require report.first_difference(left, right) is none
-  claim if tidy.tidy(left.document.nodes, marked) returns first {
-    if tidy.tidy(right.document.nodes, marked) returns second { first == second }
+  claim if tidy.tidy(left.document.nodes, marked, wished) returns first {
+    if tidy.tidy(right.document.nodes, marked, wished) returns second { first == second }
   }
 }

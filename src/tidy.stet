@@ -3,14 +3,15 @@ import ./document { Node }
 import ./encoding
 import ./marks { Mark }
 import ./reader
+import ./wishes { Wishes }
 import ./writer
 
 // A change of meaning would be easy to miss and costly, so the output is read back before it's
 // returned.
-pub fn tidy(nodes: [Node], marks: [Mark]) -> List<u8> {
+pub fn tidy(nodes: [Node], marks: [Mark], wished: Wishes = Map()) -> List<u8> {
   claim says(result, nodes, marks)
 
-  output = writer.write(nodes)
+  output = writer.write(nodes, wished)
   if not says(output, nodes, marks) { panic("the tidy form doesn't say what the document does") }
   output
 }

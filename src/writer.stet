@@ -3,16 +3,17 @@ import ./document { Attribute, Node }
 import ./escapes
 import ./layout { Layout }
 import ./names { Name }
+import ./wishes { Wishes }
 
 type Writer { layout: Layout, out: List<u8> = [] }
 
-pub fn write(nodes: [Node]) -> List<u8> {
+pub fn write(nodes: [Node], wished: Wishes = Map()) -> List<u8> {
   // Each start tag is written for its own node, by a layout that fits the document.
   claim before Writer.add_start_tag(writer, index, name, attributes, _) {
     writer.layout.fits(nodes) and nodes.get(index) == some(:start(name, attributes))
   }
 
-  var writer = Writer { layout: Layout(nodes) }, open = List<read Name>()
+  var writer = Writer { layout: Layout(nodes, wished) }, open = List<read Name>()
   writer.out.extend(`<?xml version="1.0" encoding="UTF-8"?>` + "\n")
   for index, node in nodes {
     match node {
