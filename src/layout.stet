@@ -1,4 +1,5 @@
 // How a document's namespaces are written: the prefix of each, and where it's declared.
+import ./defaults
 import ./document { Node }
 import ./names
 import ./placement
@@ -9,6 +10,7 @@ pub type Layout {
   pub readonly prefix_of: Map<Text, Text>,
   // For a node's index, these are the namespaces to declare.
   pub readonly declared_at: Map<Size, List<Text>>,
+  pub readonly exits: Set<Size>,  // These nodes get xmlns="".
 }
 
 pub fn Layout.new(nodes: [Node], wished: Wishes) -> Layout {
@@ -17,9 +19,11 @@ pub fn Layout.new(nodes: [Node], wished: Wishes) -> Layout {
 
   homes = placement.find_homes(nodes)
   namespaces = homes.keys().sorted()
+  default = defaults.choose(nodes, namespaces, homes, wished)
   Layout {
-    prefix_of: prefixes.choose(namespaces, wished),
+    prefix_of: prefixes.choose(namespaces, wished, default?.namespace),
     declared_at: group_by_home(namespaces, homes),
+    exits: default?.exits else Set(),
   }
 }
 

@@ -18,7 +18,8 @@ data Options {
   ignore_indent: Bool,    // ignore the white space between elements, unless it's among words
   // with -i, keep the white space in this element, as in p, {urn:doc}p or xs:documentation
   keep_space: List<Text>,
-  prefix: List<Text>,  // have tidy use this prefix for this namespace
+  // have tidy use this prefix for this namespace, or make it the default if PREFIX is empty
+  prefix: List<Text>,
   command: Command,
 }
 

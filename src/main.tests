@@ -573,3 +573,57 @@ test "--names and --keep-space don't know the user's prefixes" with scenarios {
       == trouble(`--keep-space s:item: write the name as local or {namespace}local`)
   })
 }
+
+test "--prefix gives an invoice its usual spelling, and works with -i" with scenarios {
+  ubl = "urn:oasis:names:specification:ubl:schema:xsd"
+  invoice = "{ubl}:Invoice-2"
+  cac = "{ubl}:CommonAggregateComponents-2"
+  cbc = "{ubl}:CommonBasicComponents-2"
+  input = "<i:Invoice xmlns:i='{invoice}' xmlns:a='{cac}' xmlns='{cbc}'><ID>7</ID>"
+    + "<a:InvoiceLine><Amount currencyID='EUR'>10</Amount></a:InvoiceLine></i:Invoice>"
+  output = """
+    <Invoice xmlns:cbc="{cbc}" xmlns="{invoice}">
+      <cbc:ID>7</cbc:ID>
+      <cac:InvoiceLine xmlns:cac="{cac}">
+        <cbc:Amount currencyID="EUR">10</cbc:Amount>
+      </cac:InvoiceLine>
+    </Invoice>
+    """
+  with_tool(() => {
+    expect run_command("tidy -i -p ={invoice} -p cac={cac} -p cbc={cbc}", input: input)
+      == printed(output)
+  })
+}
+
+test "a drawing's elements can go without a prefix" with scenarios {
+  input = `<s:svg xmlns:s="http://www.w3.org/2000/svg" xmlns:l="http://www.w3.org/1999/xlink" `
+    + `width="8" height="4"><s:use l:href="#a" x="1"/><s:text>Hi</s:text></s:svg>`
+  output = `<svg xmlns="http://www.w3.org/2000/svg" height="4" width="8">`
+    + `<use xmlns:xlink="http://www.w3.org/1999/xlink" x="1" xlink:href="#a"/><text>Hi</text></svg>`
+  with_tool(() => {
+    expect run_command("tidy -p =http://www.w3.org/2000/svg", input: input) == printed(output)
+  })
+}
+
+test "marked names get the user's prefixes, which --names doesn't go by" with scenarios {
+  xs = "http://www.w3.org/2001/XMLSchema"
+  options = "--names xs:element@type --prefix xsd={xs} --prefix =urn:acme:shop"
+  input = "<schema xmlns='{xs}' xmlns:t='urn:acme:shop'><element name='id' type='string'/>"
+    + "<element name='order' type='t:Order'/></schema>"
+  output = "<xsd:schema xmlns:xsd=\"{xs}\">"
+    + `<xsd:element name="id" type="xsd:string"/>`
+    + `<xsd:element xmlns="urn:acme:shop" name="order" type="Order"/></xsd:schema>`
+  with_tool(() => {
+    expect run_command("tidy {options}", input: input) == printed(output)
+  })
+}
+
+test "diff ignores a well written --prefix" with scenarios {
+  with_tool(() => {
+    expect diff(
+      `<o xmlns="urn:shop" xmlns:x="urn:tax" x:rate="20"/>`,
+      `<s:o xmlns:s="urn:shop" xmlns:y="urn:tax" y:rate="21"/>`,
+      "-p =urn:shop -p t=urn:tax",
+    ) == differs(`/o: the attribute {urn:tax}rate`, `1:1: "20"`, `1:1: "21"`)
+  })
+}

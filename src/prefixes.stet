@@ -27,30 +27,37 @@ const min_letters = 3
 const max_letters = 12
 
 // Returns each namespace's prefix. The user's wishes come first. Where several want the same word,
-// the address that sorts first gets it, and the others add 2, 3 and so on.
-pub fn choose(namespaces: [Text], wished: Wishes = Map()) -> Map<Text, Text> {
+// the address that sorts first gets it, and the others add 2, 3 and so on. Only `default` gets
+// the empty prefix.
+pub fn choose(
+  namespaces: [Text],
+  wished: Wishes = Map(),
+  default: Text? = none,
+) -> Map<Text, Text> {
   // Every namespace gets a prefix, and no two get the same one.
   claim every namespace in namespaces { result.has(namespace) }
   claim every a, first in result {
     every b, second in result { a == b or first != second }
   }
 
-  sorted = namespaces.sorted()
+  var sorted = namespaces.sorted()
   var chosen = Map<Text, Text>(), taken = Set<Text>(), last_numbers = Map<Text, Int>()
   for namespace in sorted {
     invariant every _, given in chosen { taken.has(given) }
 
-    if wish_for(namespace, wished) is some(prefix) and not taken.has(prefix) {
-      taken.add(prefix)
-      chosen[namespace] = prefix
-    }
+    prefix = wish_for(namespace, wished) else continue
+    if taken.has(prefix) or (prefix == "" and namespace != default) { continue }
+    taken.add(prefix)
+    chosen[namespace] = prefix
   }
 
+  // One that couldn't be the default needs a word after all, but doesn't compete for it.
+  sorted.sort_by(namespace => wished.get(namespace) == "")
   for namespace in sorted {
     invariant every _, given in chosen { taken.has(given) }
 
     if chosen.has(namespace) { continue }
-    word = wish_for(namespace, wished) else word_for(namespace)
+    word = wanted_word(namespace, wished)
     edit number = last_numbers.get_or_insert(word, 1)
     var prefix = word
     while taken.has(prefix) {
@@ -66,8 +73,12 @@ pub fn choose(namespaces: [Text], wished: Wishes = Map()) -> Map<Text, Text> {
 }
 
 // XML allows its own namespace no prefix but xml.
-fn wish_for(namespace: Str, wished: Wishes) -> Text? {
+pub fn wish_for(namespace: Str, wished: Wishes) -> Text? {
   if namespace == names.xml_namespace { none } else { wished.get(namespace) }
+}
+
+fn wanted_word(namespace: Str, wished: Wishes) -> Text {
+  if wish_for(namespace, wished) is some(wish) and wish != "" { wish } else { word_for(namespace) }
 }
 
 fn word_for(namespace: Str) -> Text {

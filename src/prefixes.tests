@@ -63,6 +63,7 @@ test "a wish comes before any word or number, and only counts if its address is 
     ("shop=urn:unused", "xs shop shop2 tax"),
     ("a=urn:tax a=urn:unused a=urn:shop:1", "xs a shop a2"),
     ("a=urn:shop:1 a=urn:shop:2 a2=urn:tax", "xs a a3 a2"),
+    ("=urn:shop:1", "xs shop2 shop tax"),  // It's not given as the default, so it needs a word.
   )
   chosen = choose(namespaces, wishes.parse(arguments.words().map(word => "{word}")))
   expect namespaces.map(namespace => chosen[namespace]).join(" ") == expected

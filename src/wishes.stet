@@ -1,7 +1,8 @@
 // The prefixes that the user asks for with --prefix.
 import ./names
 
-// For a namespace's address, this has the prefix that's asked for.
+// For a namespace's address, this has the prefix that's asked for. An empty one asks for the
+// default namespace.
 pub type Wishes = Map<Text, Text>
 
 pub data BadWish { argument: Text, reason: Text }
@@ -22,7 +23,7 @@ pub fn parse(arguments: [Text]) -> Wishes {
 fn mistake_in(prefix: Str, address: Str) -> Text? {
   if address.is_empty() {
     "the address can't be empty"
-  } else if not names.is_local_name(prefix) {
+  } else if not prefix.is_empty() and not names.is_local_name(prefix) {
     "the prefix has to be an XML name with no colon"
   } else if prefix.lower_ascii().starts_with("xml") {
     "the prefix can't start with xml"

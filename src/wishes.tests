@@ -1,6 +1,6 @@
 test "the address is all that follows the first =, and its last prefix counts" {
-  expect parse(["a=urn:1", "Z.1= ?v=1&amp;", "é=urn:1", "xm=="])
-    == Map.of_pairs([("urn:1", "é"), (" ?v=1&amp;", "Z.1"), ("=", "xm")])
+  expect parse(["a=urn:1", "Z.1= ?v=1&amp;", "é=urn:1", "=="])
+    == Map.of_pairs([("urn:1", "é"), (" ?v=1&amp;", "Z.1"), ("=", "")])
 }
 
 test "a wish needs an address, and a prefix that may be declared" {

@@ -70,6 +70,7 @@ fn Writer.add_end_tag(edit self, name: Name) {
 fn Writer.add_declarations(edit self, index: Size) {
   claim @out == old @out + declarations_form(@layout, index)
 
+  if @layout.exits.has(index) { @out.extend(` xmlns=""`) }
   namespaces = @layout.declared_at.get(index) else return
   for namespace in namespaces { @add_declaration(namespace) }
 }
@@ -77,8 +78,9 @@ fn Writer.add_declarations(edit self, index: Size) {
 fn Writer.add_declaration(edit self, namespace: Str) {
   claim @out == old @out + declaration_form(namespace, @layout)
 
-  @out.extend(" xmlns:")
-  @out.extend(@layout.prefix_of[namespace])
+  prefix = @layout.prefix_of[namespace]
+  @out.extend(if prefix.is_empty() { " xmlns" } else { " xmlns:" })
+  @out.extend(prefix)
   @out.extend("=\"")
   escapes.write(edit @out, namespace, :attribute)
   @out.push('"')
@@ -107,26 +109,28 @@ fn Writer.add_names(edit self, listed: [Name]) {
   }
 }
 
-// The output never has a default namespace, so a name with no prefix is always in no namespace.
 fn Writer.add_name(edit self, name: Name) {
   claim @out == old @out + name_form(name, @layout)
 
   if not name.namespace.is_empty() {
-    @out.extend(@layout.prefix_of[name.namespace.value])
-    @out.push(':')
+    prefix = @layout.prefix_of[name.namespace.value]
+    @out.extend(prefix)
+    if not prefix.is_empty() { @out.push(':') }
   }
 
   @out.extend(name.local)
 }
 
 spec fn declarations_form(chosen: Layout, index: Size) -> [u8] {
-  declared = chosen.declared_at.get(index) else return []
-  declared.flat_map(namespace => declaration_form(namespace, chosen))
+  exit = (if chosen.exits.has(index) { ` xmlns=""` } else { "" }).bytes
+  declared = chosen.declared_at.get(index) else return exit
+  exit + declared.flat_map(namespace => declaration_form(namespace, chosen))
 }
 
 spec fn declaration_form(namespace: Str, chosen: Layout) -> [u8] {
   address = escapes.escaped(namespace.bytes, :attribute)
-  " xmlns:".bytes + prefix_form(namespace, chosen) + quoted(address)
+  prefix = prefix_form(namespace, chosen)
+  (if prefix.is_empty() { " xmlns".bytes } else { " xmlns:".bytes + prefix }) + quoted(address)
 }
 
 spec fn attribute_form(attribute: Attribute, chosen: Layout) -> [u8] {
@@ -147,8 +151,9 @@ spec fn names_form(listed: [Name], chosen: Layout) -> [u8] {
 }
 
 spec fn name_form(name: Name, chosen: Layout) -> [u8] {
-  if name.namespace.is_empty() { return name.local.bytes }
-  prefix_form(name.namespace.value, chosen) + ":".bytes + name.local.bytes
+  prefix = prefix_form(name.namespace.value, chosen)
+  if name.namespace.is_empty() or prefix.is_empty() { return name.local.bytes }
+  prefix + ":".bytes + name.local.bytes
 }
 
 spec fn prefix_form(namespace: Str, chosen: Layout) -> [u8] {
