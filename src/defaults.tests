@@ -7,7 +7,7 @@ import ./writer
 fn tidy(content: Str) -> Text {
   source = `<r xmlns:p="P" xmlns:q="Q" xmlns:t="urn:tax">` + content + "</r>"
   nodes = reader.read(source, [Mark.parse("ref") else panic("that's a mark")]).nodes
-  written = writer.write(nodes, wishes.parse(["=Q", "=P"])).utf8_lossy()
+  written = writer.write(nodes, wishes.parse(["=Q", "=P"])).bytes.utf8_lossy()
   written.lines()[1].trim_prefix("<r>").trim_suffix("</r>")
 }
 

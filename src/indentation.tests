@@ -4,7 +4,7 @@ import ./writer
 
 // Returns the indented form with a bar for each line break, and no header.
 fn indented(source: Str, marks: [Mark] = []) -> Text {
-  written = writer.write(indent(reader.read(source, marks).nodes, [])).into_text()
+  written = writer.write(indent(reader.read(source, marks).nodes, [])).bytes.into_text()
     else panic("the output is UTF-8")
   written.lines()[1..].join("|")
 }

@@ -58,7 +58,7 @@ fn run(options: Options) -> u8 {
   // All that's printed is one whole tidy form, or one whole report.
   claim print.calls.size <= 1
   claim before print(bytes) {
-    (any tidy.tidy(_, _, _) returned output { output == bytes })
+    (any tidy.tidy(_, _, _) returned output { output.bytes == bytes })
       or any report.first_difference(_, _) returned found {
         found is some(text) and text.bytes == bytes
       }
@@ -112,7 +112,12 @@ fn run(options: Options) -> u8 {
     :tidy(file) => {
       var nodes = load(file, marks, options.ignore_comments).document.nodes
       if options.ignore_indent { nodes = indentation.indent(nodes, kept) }
-      print(tidy.tidy(nodes, marks, wished))
+      output = tidy.tidy(nodes, marks, wished)
+      for warning in wishes.warnings(wished, output.prefix_of) {
+        complain("{title(file)}: warning: {warning}")
+      }
+
+      print(output.bytes)
     }
     :diff(left, right) => {
       if left.file() is none and right.file() is none {

@@ -627,3 +627,25 @@ test "diff ignores a well written --prefix" with scenarios {
     ) == differs(`/o: the attribute {urn:tax}rate`, `1:1: "20"`, `1:1: "21"`)
   })
 }
+
+test "tidy warns of a --prefix that it can't follow, if its address is used" with scenarios {
+  xml = "http://www.w3.org/XML/1998/namespace"
+  options = "-p =urn:shop -p t=urn:tax:2 -p t=urn:tax:1 -p t=urn:unused -p x={xml}"
+  input = `<s:a xmlns:s="urn:shop" xmlns:p="urn:tax:1" xmlns:q="urn:tax:2" `
+    + `xml:lang="en" s:n="1" p:n="2" q:n="3"/>`
+  output = `<shop:a xmlns:shop="urn:shop" xmlns:t="urn:tax:1" xmlns:t2="urn:tax:2" `
+    + `xml:lang="en" shop:n="1" t:n="2" t2:n="3"/>`
+  warnings: List<Text> = [
+    "=urn:shop gets the prefix shop, "
+      + "since an attribute or a name in no namespace rules out a default",
+    "t=urn:tax:2 gets the prefix t2, since another namespace got what it asks for",
+    "x={xml} gets the prefix xml, since XML allows no other",
+  ]
+  stderr = warnings.map(text => "xmltidy: standard input: warning: --prefix {text}\n").join("")
+  with_tool(() => {
+    expect run_command("tidy {options}", input: input)
+      == CommandResult { ..printed(output), stderr }
+    scenarios.write_file("tidy.xml", output)
+    expect run_command("diff {options} tidy.xml -", input: input) == CommandResult {}
+  })
+}

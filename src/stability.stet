@@ -66,6 +66,8 @@ proof fn is_in_node(
 pub proof fn same_documents_tidy_alike(left: Input, right: Input, marked: [Mark], wished: Wishes) {
   require report.first_difference(left, right) is none
   claim if tidy.tidy(left.document.nodes, marked, wished) returns first {
-    if tidy.tidy(right.document.nodes, marked, wished) returns second { first == second }
+    if tidy.tidy(right.document.nodes, marked, wished) returns second {
+      first.bytes == second.bytes
+    }
   }
 }

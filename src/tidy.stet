@@ -4,15 +4,18 @@ import ./encoding
 import ./marks { Mark }
 import ./reader
 import ./wishes { Wishes }
-import ./writer
+import ./writer { Output }
 
 // A change of meaning would be easy to miss and costly, so the output is read back before it's
 // returned.
-pub fn tidy(nodes: [Node], marks: [Mark], wished: Wishes = Map()) -> List<u8> {
-  claim says(result, nodes, marks)
+pub fn tidy(nodes: [Node], marks: [Mark], wished: Wishes = Map()) -> Output {
+  claim says(result.bytes, nodes, marks)
 
   output = writer.write(nodes, wished)
-  if not says(output, nodes, marks) { panic("the tidy form doesn't say what the document does") }
+  if not says(output.bytes, nodes, marks) {
+    panic("the tidy form doesn't say what the document does")
+  }
+
   output
 }
 

@@ -9,7 +9,7 @@ fn marked() -> List<Mark> {
 
 fn tidied(source: Str) -> Text {
   output = tidy(Input("", source, marked()).document.nodes, marked())
-  output.into_text() else panic("the output is UTF-8")
+  output.bytes.into_text() else panic("the output is UTF-8")
 }
 
 // Changes one thing somewhere in the content, or by chance nothing.

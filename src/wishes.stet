@@ -31,3 +31,24 @@ fn mistake_in(prefix: Str, address: Str) -> Text? {
     none
   }
 }
+
+// Returns a warning for each namespace that got another prefix than the one that was asked for.
+pub fn warnings(wished: Wishes, prefix_of: Map<Text, Text>) -> List<Text> {
+  var found = List<Text>()
+  for address, wish in wished {
+    given = prefix_of.get(address) else continue
+    if given == wish { continue }
+
+    reason = if address == names.xml_namespace {
+      "XML allows no other"
+    } else if wished.any((other, _) => prefix_of.get(other) == wish) {
+      "another namespace got what it asks for"
+    } else {
+      "an attribute or a name in no namespace rules out a default"
+    }
+
+    found.push("--prefix {wish}={address} gets the prefix {given}, since {reason}")
+  }
+
+  found
+}

@@ -5,9 +5,11 @@ import ./layout { Layout }
 import ./names { Name }
 import ./wishes { Wishes }
 
+pub data Output { bytes: List<u8>, prefix_of: Map<Text, Text> }
+
 type Writer { layout: Layout, out: List<u8> = [] }
 
-pub fn write(nodes: [Node], wished: Wishes = Map()) -> List<u8> {
+pub fn write(nodes: [Node], wished: Wishes = Map()) -> Output {
   // Each start tag is written for its own node, by a layout that fits the document.
   claim before Writer.add_start_tag(writer, index, name, attributes, _) {
     writer.layout.fits(nodes) and nodes.get(index) == some(:start(name, attributes))
@@ -34,7 +36,7 @@ pub fn write(nodes: [Node], wished: Wishes = Map()) -> List<u8> {
     if open.is_empty() { writer.out.push('\n') }
   }
 
-  take writer.out
+  Output { bytes: take writer.out, prefix_of: writer.layout.prefix_of }
 }
 
 fn Writer.add_start_tag(

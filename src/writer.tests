@@ -3,7 +3,8 @@ import ./reader
 
 // Returns the tidy form, without its first line and its last line break.
 fn tidy(source: Str, marks: [Mark] = []) -> Text {
-  written = write(reader.read(source, marks).nodes).into_text() else panic("the output is UTF-8")
+  written =
+    write(reader.read(source, marks).nodes).bytes.into_text() else panic("the output is UTF-8")
   written.trim_prefix(`<?xml version="1.0" encoding="UTF-8"?>` + "\n").trim_suffix("\n")
 }
 
