@@ -134,15 +134,65 @@ fn Content.mentions(self, space: Space) -> Bool {
     and (tree.uses_itself(space) or tree.content.any(each => each.mentions(space)))
 }
 
-pub fn File.tidy_form(self) -> Text {
-  used = Space.all.filter(space => @content.any(each => each.mentions(space)))
-  lines = @content.map(each => each.tidy_form(used, [:nowhere, :xml]) + "\n")
+fn Tree.needs_declared(self, space: Space) -> Bool {
+  @uses_itself(space) or @content.count(each => each.mentions(space)) > 1
+}
+
+fn Tree.has_bare_name(self) -> Bool { @element_labels().any(label => label.space == :nowhere) }
+
+// This stands for one --prefix.
+pub data Wish { prefix: Text, space: Space }
+
+pub fn Wish.argument(self) -> Text { "{@prefix}={@space.address}" }
+
+// Many ask for the default, and the rest often clash with each other, or with a word or a number.
+pub fn random_wishes(edit rng: Rng) -> List<Wish> {
+  List.filled_by(1 + rng.below(6), _ => Wish {
+    prefix: pick(edit rng, ["", "", "", "", "é", "shop", "shop2", "tax", "xsi"]),
+    space: pick(edit rng, Space.all[1..]),
+  })
+}
+
+fn Content.allows_default(self, space: Space, is_declared_outside: Bool) -> Bool {
+  :element(tree) = self else return true
+  is_declared = is_declared_outside or tree.needs_declared(space)
+  not tree.attributes.any(each => each.label.space == space)
+    and not (is_declared and tree.has_bare_name() and @mentions(space))
+    and tree.content.all(each => each.allows_default(space, is_declared))
+}
+
+type Prefixes = Map<Space, Text>
+
+fn File.prefixes(self, wishes: [Wish]) -> Prefixes {
+  used = Space.all[1..].filter(space => @content.any(each => each.mentions(space)))
+  wished = Map.of(wishes.filter(wish => wish.space != :xml), wish => (wish.space, wish.prefix))
+  var given = Prefixes()
+  for space in used {
+    wish = wished.get(space) else continue
+    is_possible = wish != "" or @content.all(each => each.allows_default(space, false))
+    if is_possible and not given.values().has(wish) { given[space] = wish }
+  }
+
+  rest = used.filter(space => not given.has(space))
+  last = rest.filter(space => wished.get(space) == "")
+  for space in rest.filter(space => not last.has(space)) + last {
+    word: Text = if last.has(space) { space.word } else { wished.get(space) else space.word }
+    choices = [word] + List.filled_by(Space.all.size, number => "{word}{number + 2}")
+    given[space] = choices.filter(choice => not given.values().has(choice))[0]
+  }
+
+  given
+}
+
+pub fn File.tidy_form(self, wishes: [Wish] = []) -> Text {
+  prefixes = @prefixes(wishes)
+  lines = @content.map(each => each.tidy_form(prefixes, [:nowhere, :xml]) + "\n")
   `<?xml version="1.0" encoding="UTF-8"?>` + "\n" + lines.join("")
 }
 
-fn Content.tidy_form(self, used: [Space], declared: [Space]) -> Text {
+fn Content.tidy_form(self, prefixes: Prefixes, declared: [Space]) -> Text {
   match self {
-    :element(tree) => tree.tidy_form(used, declared)
+    :element(tree) => tree.tidy_form(prefixes, declared)
     :text(text) => escaped(text, symbol => symbol.in_text)
     :comment(text) => "<!--{text}-->"
     :instruction(text) => if text == "" { "<?go?>" } else { "<?go {text}?>" }
@@ -150,37 +200,37 @@ fn Content.tidy_form(self, used: [Space], declared: [Space]) -> Text {
 }
 
 // A declaration sinks until it meets an element that uses it, or two children that need it.
-fn Tree.tidy_form(self, used: [Space], outer: [Space]) -> Text {
-  var out = "<{@label.tidy_form(used)}", declared = copy outer
+fn Tree.tidy_form(self, prefixes: Prefixes, outer: [Space]) -> Text {
+  var out = "<{@label.tidy_form(prefixes)}", declared = copy outer
+  if @has_bare_name() and outer.find_where(space => prefixes.get(space) == "") is some(at) {
+    _ = declared.remove(at)
+    out.add(` xmlns=""`)
+  }
+
   for space in Space.all {
-    is_needed = @uses_itself(space) or @content.count(each => each.mentions(space)) > 1
-    if is_needed and not declared.has(space) {
+    if @needs_declared(space) and not declared.has(space) {
       declared.push(space)
-      out.add(" xmlns:{space.prefix(used)}=\"{space.address.replace("&", "&amp;")}\"")
+      name = "xmlns:{prefixes[space]}".trim_suffix(":")
+      out.add(" {name}=\"{space.address.replace("&", "&amp;")}\"")
     }
   }
 
   for each in @attributes {
     value = if is_marked(@label, each.label) {
-      each.names.map(name => name.tidy_form(used)).join(" ")
+      each.names.map(name => name.tidy_form(prefixes)).join(" ")
     } else {
       escaped(each.text, symbol => symbol.in_value)
     }
 
-    out.add(" {each.label.tidy_form(used)}=\"{value}\"")
+    out.add(" {each.label.tidy_form(prefixes)}=\"{value}\"")
   }
 
-  content = @content.map(each => each.tidy_form(used, declared)).join("")
-  if content == "" { "{out}/>" } else { "{out}>{content}</{@label.tidy_form(used)}>" }
+  content = @content.map(each => each.tidy_form(prefixes, declared)).join("")
+  if content == "" { "{out}/>" } else { "{out}>{content}</{@label.tidy_form(prefixes)}>" }
 }
 
-fn Label.tidy_form(self, used: [Space]) -> Text {
-  if @space == :nowhere { @local } else { "{@space.prefix(used)}:{@local}" }
-}
-
-fn Space.prefix(self, used: [Space]) -> Text {
-  number = used.count(other => other.word == @word and Int(other) <= Int(self))
-  if number == 1 { @word } else { "{@word}{number}" }
+fn Label.tidy_form(self, prefixes: Prefixes) -> Text {
+  if @space == :nowhere { @local } else { "{prefixes[@space]}:{@local}".trim_prefix(":") }
 }
 
 // A character that isn't one of the symbols stands for itself.

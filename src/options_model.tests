@@ -1,22 +1,28 @@
 // A plain model of -c, -i and -k for tests, which calls none of the program's code. What an option
 // drops is left in the tree as a hole, so that every other node keeps its place in the file.
 import random { Rng }
-import ./model { Content, File, Label, Setting, Space, Tree }
+import ./model { Content, File, Label, Setting, Space, Tree, Wish }
 
 const hole = Content.text("")
 
-pub data Flags { comments: Bool, indent: Bool, keep: Bool }
+pub data Flags { comments: Bool, indent: Bool, keep: Bool, wishes: List<Wish> }
 
 pub fn Flags.arguments(self) -> Text {
   var words: List<Text> = ["-n a"]
   if @comments { words.push("-c") }
   if @indent { words.push("-i") }
   if @keep { words.push(`-k {urn:shop}f`) }
+  for wish in @wishes { words.push("-p {wish.argument()}") }
   words.join(" ")
 }
 
 pub fn random_flags(edit rng: Rng) -> Flags {
-  Flags { comments: rng.below(2) == 0, indent: rng.below(5) > 0, keep: rng.below(2) == 0 }
+  Flags {
+    comments: rng.below(2) == 0,
+    indent: rng.below(5) > 0,
+    keep: rng.below(2) == 0,
+    wishes: if rng.below(2) == 0 { model.random_wishes(edit rng) } else { [] },
+  }
 }
 
 // Unlike those of `model.random_file`, most of its texts are blank.
@@ -124,7 +130,7 @@ fn Flags.is_container(self, path: [Tree]) -> Bool {
 
 pub fn Flags.tidy_form(self, file: File) -> Text {
   content = @content_of(file).filter(each => each != hole)
-  File { content: content.map(each => @indented(each, [])) }.tidy_form()
+  File { content: content.map(each => @indented(each, [])) }.tidy_form(@wishes)
 }
 
 fn Flags.indented(self, content: Content, around: [Tree]) -> Content {

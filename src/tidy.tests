@@ -1,14 +1,15 @@
 import random { Rng }
 import ./input { Input }
-import ./model { Content, Space }
+import ./model { Content, File, Space, Wish }
 import ./report
+import ./wishes
 
 fn marked() -> List<Mark> {
   model.mark_arguments.map(text => Mark.parse(text) else panic("the model's marks are valid"))
 }
 
-fn tidied(source: Str) -> Text {
-  output = tidy(Input("", source, marked()).document.nodes, marked())
+fn tidied(source: Str, wished: Wishes = Map()) -> Text {
+  output = tidy(Input("", source, marked()).document.nodes, marked(), wished)
   output.bytes.into_text() else panic("the output is UTF-8")
 }
 
@@ -41,6 +42,43 @@ test "however a document is written, it gets the model's tidy form, which stays 
   expected = file.tidy_form()
   expect tidied(file.messy_form(edit rng).source) == expected
   expect tidied(expected) == expected
+}
+
+test "with any wishes, a document gets the model's tidy form, which stays as it is" (seed: u64) {
+  var rng = random.new(seed)
+  for _ in 0..10 {
+    file = model.random_file(edit rng, 3)
+    asked = model.random_wishes(edit rng)
+    wished = wishes.parse(asked.map(wish => wish.argument()))
+    expected = file.tidy_form(asked)
+    expect tidied(file.messy_form(edit rng).source, wished) == expected
+    expect tidied(expected, wished) == expected
+  }
+}
+
+// In most random files, an attribute or a name in no namespace would rule out every default.
+fn thin_out(edit content: List<Content>, edit rng: Rng) {
+  for edit each in content {
+    :element(tree) = edit each else continue
+    tree.attributes.retain(
+      setting => rng.below(if setting.label.space == :nowhere { 2 } else { 8 }) == 0
+    )
+    thin_out(edit tree.content, edit rng)
+  }
+}
+
+test "a namespace is the default just when the model says that it can be" (seed: u64) {
+  var rng = random.new(seed)
+  spaces = [Space.nowhere, Space.shop, Space.shop, Space.tax, Space.tax]
+  asked = [Wish { prefix: "", space: :tax }, Wish { prefix: "", space: :shop }]
+  wished = wishes.parse(asked.map(wish => wish.argument()))
+  for _ in 0..10 {
+    var file = File { content: [:element(model.random_tree(edit rng, spaces, 3))] }
+    thin_out(edit file.content, edit rng)
+    expected = file.tidy_form(asked)
+    expect tidied(file.messy_form(edit rng).source, wished) == expected
+    expect tidied(expected, wished) == expected
+  }
 }
 
 test "two documents differ, and tidy differently, just when their trees do" (seed: u64) {
