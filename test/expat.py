@@ -33,6 +33,14 @@ MARKED_SAMPLE = """<r xmlns:p="urn:a" xmlns:q="urn:b" t="p:x y xml:z" u="q:x">
  <e><p:e xmlns:x="urn:f"><e t="x:e"/><e t="x:q"/></p:e></e>
 </r>"""
 
+# Either of the first two namespaces in WISHES may be the default, until an edit rules that out.
+WISHED_SAMPLE = """<p:r xmlns:p="urn:a" xmlns:q="urn:b" xmlns:x="urn:c" t="p:x q:x" xml:lang="en">
+ <q:e u=""><e><x:e/></e><p:e t="x:e"/></q:e><x:e t="x xml:z" x:u=""><e/></x:e>
+ <e/><q:e xmlns="urn:d"><e t="e p:e"/></q:e>
+</p:r>"""
+
+WISHES = [f"--prefix={wish}" for wish in ["=urn:a", "=urn:b", "ns=urn:c", "ns=urn:d"]]
+
 # Expat writes a name as its namespace and its local name, with this between them.
 SEPARATOR = "\x02"
 XML = "http://www.w3.org/XML/1998/namespace"
@@ -169,26 +177,30 @@ def read(data):
     return Document(events, declarations, users)
 
 
-def check_declarations(document):
+def check_declarations(document, has_wishes):
     """Each namespace that's used is declared once, where its users' paths part. No other is."""
     homes = [
         (namespace, os.path.commonprefix(paths))
         for namespace, paths in document.users.items()
         if namespace not in ["", XML]
     ]
-    assert sorted(each[1:] for each in document.declarations) == sorted(homes), document
-    prefixes = {each[0] for each in document.declarations}
-    assert None not in prefixes and len(prefixes) == len(homes), document
+    declarations = document.declarations
+    if has_wishes:
+        declarations = [each for each in declarations if each[1] is not None]  # That's xmlns="".
+    assert sorted(each[1:] for each in declarations) == sorted(homes), document
+    prefixes = {each[0] for each in declarations}
+    assert (has_wishes or None not in prefixes) and len(prefixes) == len(homes), document
 
 
-def tidy(data):
-    return subprocess.run([os.environ["PROGRAM"], "tidy", *MARKS], input=data, capture_output=True)
+def tidy(data, wishes):
+    command = [os.environ["PROGRAM"], "tidy", *MARKS, *wishes]
+    return subprocess.run(command, input=data, capture_output=True)
 
 
-def check(data):
+def check(data, wishes=()):
     """Returns whether the document is well formed."""
     expected = read(data)
-    run = tidy(data)
+    run = tidy(data, wishes)
     if expected is None:
         assert (run.returncode, run.stdout) == (2, b""), (data, run)
         assert re.fullmatch(rb"xmltidy: standard input:\d+:\d+: .+\n", run.stderr), (data, run)
@@ -196,8 +208,8 @@ def check(data):
 
     tidied = read(run.stdout)
     assert run.returncode == 0 and tidied and tidied.content == expected.content, (data, run)
-    check_declarations(tidied)
-    assert tidy(run.stdout).stdout == run.stdout, (data, run)
+    check_declarations(tidied, bool(wishes))
+    assert tidy(run.stdout, wishes).stdout == run.stdout, (data, run)
     return True
 
 
@@ -208,9 +220,9 @@ def edited(rng, text, pieces, count):
     return text
 
 
-def check_many(make):
+def check_many(make, wishes=()):
     rng = random.Random(1)
-    accepted = sum(check(make(rng).encode()) for _ in range(RUNS))
+    accepted = sum(check(make(rng).encode(), wishes) for _ in range(RUNS))
     assert RUNS / 10 < accepted < RUNS * 9 / 10, f"{accepted} of {RUNS} is too lopsided"
 
 
@@ -234,3 +246,4 @@ for byte in range(0x80):
 check_many(lambda rng: edited(rng, SAMPLE, PIECES, rng.randint(1, 3)))
 check_many(lambda rng: edited(rng, MARKED_SAMPLE, PIECES, rng.randint(1, 2)))
 check_many(with_edited_prolog)
+check_many(lambda rng: edited(rng, WISHED_SAMPLE, PIECES + ["q:"] * 9, rng.randint(1, 2)), WISHES)

@@ -79,6 +79,14 @@ check_options(
 parts = 2_000_000
 check_options(["-c"], f"<r>{'ab<!---->' * parts}<e/></r>", f"<r>{'ab' * parts}<e/></r>")
 
+check_options(
+    ["-p", "=urn:shop", "-p", "t=urn:tax"],
+    '<p:a xmlns:p="urn:shop" xmlns:q="urn:tax">' + "<p:a><b/>" * 300_000 + "<q:c/>"
+    + "</p:a>" * 300_000 + "</p:a>",
+    '<a xmlns="urn:shop">' + '<a><b xmlns=""/>' * 300_000 + '<t:c xmlns:t="urn:tax"/>'
+    + "</a>" * 300_000 + "</a>",
+)
+
 
 def check_warnings(separator, place_of):
     """Gives each of many elements a warning of its own."""
