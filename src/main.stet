@@ -113,10 +113,7 @@ fn run(options: Options) -> u8 {
       var nodes = load(file, marks, options.ignore_comments).document.nodes
       if options.ignore_indent { nodes = indentation.indent(nodes, kept) }
       output = tidy.tidy(nodes, marks, wished)
-      for warning in wishes.warnings(wished, output.prefix_of) {
-        complain("{title(file)}: warning: {warning}")
-      }
-
+      for warning in output.warnings { complain("{title(file)}: warning: {warning}") }
       print(output.bytes)
     }
     :diff(left, right) => {

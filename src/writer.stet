@@ -5,7 +5,7 @@ import ./layout { Layout }
 import ./names { Name }
 import ./wishes { Wishes }
 
-pub data Output { bytes: List<u8>, prefix_of: Map<Text, Text> }
+pub data Output { bytes: List<u8>, warnings: List<Text> }
 
 type Writer { layout: Layout, out: List<u8> = [] }
 
@@ -36,7 +36,7 @@ pub fn write(nodes: [Node], wished: Wishes = Map()) -> Output {
     if open.is_empty() { writer.out.push('\n') }
   }
 
-  Output { bytes: take writer.out, prefix_of: writer.layout.prefix_of }
+  Output { bytes: take writer.out, warnings: wishes.warnings(wished, writer.layout.prefix_of) }
 }
 
 fn Writer.add_start_tag(
