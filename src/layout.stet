@@ -16,12 +16,24 @@ pub type Layout {
 pub fn Layout.new(nodes: [Node], wished: Wishes) -> Layout {
   // Each namespace that's used has its own prefix, and is declared once, at its home. No other is.
   claim result.fits(nodes)
+  claim result.follows(nodes, wished)
 
   homes = placement.find_homes(nodes)
   namespaces = homes.keys().sorted()
   default = defaults.choose(nodes, namespaces, homes, wished)
+  prefix_of = prefixes.choose(namespaces, wished, default?.namespace)
+  prove every namespace in namespaces { placement.is_used(nodes, nodes.size, namespace) }
+  prove every namespace, _ in wished {
+    if placement.is_used(nodes, nodes.size, namespace) {
+      namespaces.has(namespace)
+        and prefixes.is_met(namespace, namespaces, wished, default?.namespace, prefix_of)
+    }
+  }
+
+  prove if default is some(chosen) { prefix_of.get(chosen.namespace) == "" }
+
   Layout {
-    prefix_of: prefixes.choose(namespaces, wished, default?.namespace),
+    prefix_of,
     declared_at: group_by_home(namespaces, homes),
     exits: default?.exits else Set(),
   }
@@ -59,7 +71,36 @@ fn group_by_home(namespaces: [Text], homes: Map<Text, Size>) -> Map<Size, List<T
 }
 
 pub spec fn Layout.fits(self, nodes: [Node]) -> Bool {
-  @has_distinct_prefixes() and @leaves_nothing_out(nodes) and @has_nothing_spare(nodes)
+  @has_distinct_prefixes()
+    and @leaves_nothing_out(nodes)
+    and @has_nothing_spare(nodes)
+    and @keeps_meanings(nodes)
+}
+
+// A name that's written without a prefix is read back in its own namespace. There's no xmlns=""
+// unless there's a default.
+spec fn Layout.keeps_meanings(self, nodes: [Node]) -> Bool {
+  (@exits.is_empty() or any _, prefix in @prefix_of { prefix == "" })
+    and every namespace, prefix in @prefix_of {
+      prefix != "" or any home, declared in @declared_at {
+        declared.has(namespace) and defaults.keeps_meanings(nodes, namespace, home, @exits)
+      }
+    }
+}
+
+// The prefix that's wished for a used namespace goes to it, or to another that's used and has the
+// same wish. The exceptions are XML's own namespace, and a default that's ruled out.
+spec fn Layout.follows(self, nodes: [Node], wished: Wishes) -> Bool {
+  every namespace, wish in wished {
+    not placement.is_used(nodes, nodes.size, namespace)
+      or (any other, given in @prefix_of {
+        given == wish and wished.get(other) == wish and placement.is_used(nodes, nodes.size, other)
+      })
+      or namespace == names.xml_namespace
+      or (wish == "" and any home, declared in @declared_at {
+        declared.has(namespace) and defaults.is_ruled_out(nodes, namespace, home)
+      })
+  }
 }
 
 spec fn Layout.has_distinct_prefixes(self) -> Bool {

@@ -40,21 +40,22 @@ pub fn choose(
     every b, second in result { a == b or first != second }
   }
 
-  var sorted = namespaces.sorted()
-  var chosen = Map<Text, Text>(), taken = Set<Text>(), last_numbers = Map<Text, Int>()
-  for namespace in sorted {
-    invariant every _, given in chosen { taken.has(given) }
+  // Only the default goes without one.
+  claim every namespace, prefix in result { prefix != "" or namespace == default }
 
-    prefix = wish_for(namespace, wished) else continue
-    if taken.has(prefix) or (prefix == "" and namespace != default) { continue }
-    taken.add(prefix)
-    chosen[namespace] = prefix
-  }
+  // No wish loses to a word or a number.
+  claim every namespace in namespaces { is_met(namespace, namespaces, wished, default, result) }
+
+  var sorted = namespaces.sorted()
+  var chosen = grant(sorted, wished, default), last_numbers = Map<Text, Int>()
+  var taken = Set.of(chosen.values())
+  spec granted = chosen
 
   // One that couldn't be the default needs a word after all, but doesn't compete for it.
   sorted.sort_by(namespace => wished.get(namespace) == "")
   for namespace in sorted {
     invariant every _, given in chosen { taken.has(given) }
+    invariant every address, given in granted { chosen.get(address) == given }
 
     if chosen.has(namespace) { continue }
     word = wanted_word(namespace, wished)
@@ -72,12 +73,58 @@ pub fn choose(
   chosen
 }
 
+// Gives each prefix that's wished for to the first of the namespaces that may have it.
+fn grant(namespaces: [Text], wished: Wishes, default: Text?) -> Map<Text, Text> {
+  claim every a, first in result {
+    every b, second in result { a == b or first != second }
+  }
+
+  claim every namespace, prefix in result { prefix != "" or namespace == default }
+  claim every namespace in namespaces { is_met(namespace, namespaces, wished, default, result) }
+
+  var granted = Map<Text, Text>(), taken = Set<Text>()
+  for at, namespace in namespaces {
+    invariant every address, given in granted {
+      taken.has(given) and namespaces.has(address) and wished.get(address) == given
+    }
+
+    invariant every prefix in taken {
+      any _, given in granted { given == prefix }
+    }
+
+    invariant every i in 0..at { is_met(namespaces[i], namespaces, wished, default, granted) }
+
+    prefix = wish_for(namespace, wished) else continue
+    if taken.has(prefix) or (prefix == "" and namespace != default) { continue }
+    taken.add(prefix)
+    granted[namespace] = prefix
+  }
+
+  granted
+}
+
+// The prefix that a namespace wishes for goes to it, or to another with the same wish.
+pub spec fn is_met(
+  namespace: Text,
+  namespaces: [Text],
+  wished: Wishes,
+  default: Text?,
+  chosen: Map<Text, Text>,
+) -> Bool {
+  wish = wished.get(namespace) else return true
+  namespace == names.xml_namespace
+    or (wish == "" and namespace != default)
+    or any other in namespaces { wished.get(other) == wish and chosen.get(other) == wish }
+}
+
 // XML allows its own namespace no prefix but xml.
 pub fn wish_for(namespace: Str, wished: Wishes) -> Text? {
   if namespace == names.xml_namespace { none } else { wished.get(namespace) }
 }
 
 fn wanted_word(namespace: Str, wished: Wishes) -> Text {
+  claim result != ""
+
   if wish_for(namespace, wished) is some(wish) and wish != "" { wish } else { word_for(namespace) }
 }
 
