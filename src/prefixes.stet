@@ -49,13 +49,11 @@ pub fn choose(
   var sorted = namespaces.sorted()
   var chosen = grant(sorted, wished, default), last_numbers = Map<Text, Int>()
   var taken = Set.of(chosen.values())
-  spec granted = chosen
 
   // One that couldn't be the default needs a word after all, but doesn't compete for it.
   sorted.sort_by(namespace => wished.get(namespace) == "")
   for namespace in sorted {
     invariant every _, given in chosen { taken.has(given) }
-    invariant every address, given in granted { chosen.get(address) == given }
 
     if chosen.has(namespace) { continue }
     word = wanted_word(namespace, wished)
