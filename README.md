@@ -33,13 +33,45 @@ a document that declares a longer one, even if it's unused. Documents are held i
 ## The stable form
 
 - A prefix comes from its namespace's address: a customary one such as `xsi` or `soap`, or else the
-  address's last telling word. There's never a default namespace.
+  address's last telling word. There's no default namespace. `--prefix` can change both.
 - Each namespace is declared once, on the innermost element that holds all its uses. Unused
   declarations are removed.
 - Attributes are sorted by namespace and then by local name.
 - The output is UTF-8, with double quotes, the escapes of Canonical XML and no CDATA sections.
 - Text, indentation, comments and processing instructions are kept, and `diff` compares them,
   unless you give the options below.
+
+## Choosing a prefix
+
+**`--prefix PREFIX=ADDRESS`** (or `-p`) has `tidy` use that prefix for that namespace, even in place
+of a customary one. With nothing before the `=`, it makes the namespace the default one, so that its
+elements and its names in marked values go without a prefix.
+
+    $ xmltidy tidy --names xsi:type -p =urn:acme:shop -p t=urn:acme:tax examples/ours.xml
+    <?xml version="1.0" encoding="UTF-8"?>
+    <order xmlns="urn:acme:shop">
+      <item xmlns:xsi="http://www.w3.org/2001/XMLSchema-instance" xmlns:t="urn:acme:tax" sku="N-7" xsi:type="t:Taxed" t:rate="20">Nuts &amp; bolts</item>
+    </order>
+
+It can be repeated, and if an address is given twice, the last one counts. The address is all that
+follows the first `=`, exactly as it's written. One that the document doesn't use has no effect. A
+prefix has to be an XML name with no colon, and can't start with `xml` in any mix of cases.
+
+Only the spelling changes: declarations and attributes keep their places and their order. A
+namespace that you've named doesn't compete for the word in its address, and one that wanted your
+prefix adds a number. `--names` and `--keep-space` don't know your prefixes. `diff` refuses a badly
+written `--prefix`, and otherwise ignores it.
+
+Under a default, an element gets `xmlns=""` if it, or a name in its marked values, is in no
+namespace. An unmarked value isn't looked at, so mark an `xsi:type="T"` to keep what it names.
+
+**In these cases a namespace gets another prefix than you asked for,** with a warning:
+- It can't be the default, because an attribute is in it, or because it's used on or inside an
+  element that would need `xmlns=""`. That includes the element where it's declared. It then gets
+  the word in its address, in the whole document.
+- You asked for the same prefix for two namespaces, and the document uses both. The address that
+  sorts first gets it, and the other adds a number. Likewise, only one can be the default.
+- It's XML's own namespace, which is always `xml`.
 
 ## Ignoring comments and indentation
 
@@ -127,11 +159,19 @@ was given, that every node that's read is kept, and that printing writes all of 
 
 **Proved of the tidy form:**
 - Two tags whose names and attributes mean the same are read alike, whatever their prefixes,
-  declarations and attribute order. Two documents that are read alike come out as identical bytes.
-  That every way to escape a character is read alike is only tested.
+  declarations and attribute order. Two documents that are read alike come out as identical bytes,
+  given the same `--prefix` options. That every way to escape a character is read alike is only
+  tested.
 - Each namespace that's used has one prefix, which no other has. Apart from `xml`, it's declared
   once, on the innermost element that holds all its uses, counting those in marked values.
-- Each start tag has just those declarations, and each name in it has its namespace's prefix.
+- Each start tag has just those declarations, and any `xmlns=""`. Each name in it has its
+  namespace's prefix, which is empty for the default namespace.
+- If there's a default, no attribute is in it. It's in force at each name that's in it, and at no
+  element or marked name that's in no namespace. `xmlns=""` is only under its declaration, on an
+  element with such a name. That only the outermost of those get one is only tested.
+- A prefix that you ask for a used namespace goes to it, or to another used one for which you asked
+  the same. The only exceptions are XML's own namespace, and one that can't be the default for the
+  reasons above. Which of two gets it, and what the other gets, are only tested.
 - An escaped text or value stands for just the characters that it was made from, and can't be taken
   for markup.
 
@@ -160,9 +200,9 @@ was given, that every node that's read is kept, and that printing writes all of 
 - If decoding or reading refuses a document, the command fails and prints nothing on standard
   output. Otherwise it prints at most one tidy form or one report there.
 - `tidy` only succeeds once it has printed, and `diff` only exits with 1 once it has. They only fail
-  for a bad mark or `--keep-space` name, a file that's unreadable or refused, lost output,
-  `diff - -`, or a prefix that the search found. `diff` only says that it can't tell if it has no
-  report.
+  for a bad mark, `--keep-space` name or `--prefix`, a file that's unreadable or refused, lost
+  output, `diff - -`, or a prefix that the search found. `diff` only says that it can't tell if it
+  has no report.
 
 **Checked on every run:** before `tidy` prints anything, it reads its own output back, and stops
 unless that has the same names, values, text, comments and instructions as it read from the input,
@@ -170,14 +210,15 @@ with the changes that `-c` and `-i` make. That's what covers the output beyond i
 uses the same parser for both, and the check itself is only tested.
 
 **Only tested:** decoding and parsing, which documents are accepted and refused, the places of nodes
-and mistakes, reading `--names` and `--keep-space`, which word a prefix gets, the warnings, that
-tidying twice changes nothing, that documents that differ only in what the options ignore tidy
-alike, that `diff` exits with 1 exactly when the tidy forms differ, and speed.
+and mistakes, reading `--names`, `--keep-space` and `--prefix`, which word a prefix gets, the
+warnings, that tidying twice changes nothing, that documents that differ only in what the options
+ignore tidy alike, that `diff` exits with 1 exactly when the tidy forms differ, and speed.
 - A plain model gives the exact output, and the place of the first difference, for random spellings
   of random documents. They have clashing prefixes, `xml:` names, comments, instructions and marks.
+  It also gives the output for random `--prefix` options, which often clash.
 - Another gives `diff`'s answer for random pairs of documents that differ only in declarations.
-- A third gives the output and the place of the first difference under any mix of `-c`, `-i` and
-  `-k`, for random documents with blank texts, words and `xml:space`.
-- Expat has to agree on 6,000 randomly edited documents and prologs: on which are refused, on what
+- A third gives the output and the place of the first difference under any mix of `-c`, `-i`,
+  `-k` and `-p`, for random documents with blank texts, words and `xml:space`.
+- Expat has to agree on 8,000 randomly edited documents and prologs: on which are refused, on what
   they say, on the names in marked values, and on where the output's declarations belong.
 - Large documents are long, deep, wide, full of warnings or comments, or have the longest address.

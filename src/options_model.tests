@@ -1,5 +1,5 @@
-// A plain model of -c, -i and -k for tests, which calls none of the program's code. What an option
-// drops is left in the tree as a hole, so that every other node keeps its place in the file.
+// A plain model of -c, -i, -k and -p for tests, which calls none of the program's code. What an
+// option drops is left in the tree as a hole, so that every other node keeps its place in the file.
 import random { Rng }
 import ./model { Content, File, Label, Setting, Space, Tree, Wish }
 
