@@ -141,78 +141,79 @@ file declares there doesn't count.
 ## How it's checked
 
 The proofs start once a file has been decoded and split into tags, texts, comments and
-instructions. They're about runs that finish, and don't rule out a crash. Some of what joins the
-proved steps is only tested: that a command reads the files and uses the marks and options that it
-was given, that every node that's read is kept, and that printing writes all of its bytes.
+instructions. They're about runs that finish, and don't rule out a crash.
+
+Each proof covers one step, and much of what joins the steps is only tested:
+- that each step gets the files, marks and options that you gave, and that `diff` compares one file
+  with the other;
+- that all that's read is kept, with its right place in the file;
+- that all of the output is written, and that a command that fails exits with 2.
 
 **Proved of reading** (src/meanings.stet says what names mean):
-- A prefix means what its innermost declaration says. A declaration is in force from its element's
-  start to its end, given that the parser passes on each start and end.
+- A prefix means what its innermost declaration says, and a declaration lasts from its element's
+  start to its end.
 - No tag is accepted that declares an address of more than 2000 characters. That shorter ones are
   accepted is only tested.
 - A tag that's accepted keeps its name and all of its attributes, and gains none. The default
   namespace applies to elements and to names in marked values, but not to attributes' names.
-- A value is read as names just if a mark covers it, and otherwise keeps its characters. Its names
-  are resolved in order, and it's only refused for a word that isn't a name or has an undeclared
-  prefix. Which words count as names is only tested.
-- Sorting an element's attributes only refuses them if a name is repeated.
+- A value is read as names if a mark covers it, and otherwise keeps its characters. Its names keep
+  their order, and it's only refused for a word that isn't a name or has an undeclared prefix.
+  Which words count as names is only tested.
+- An element's attributes are sorted, and that step only refuses them if a name is repeated.
 
 **Proved of the tidy form:**
 - Two tags whose names and attributes mean the same are read alike, whatever their prefixes,
   declarations and attribute order. Two documents that are read alike come out as identical bytes,
-  given the same `--prefix` options. That every way to escape a character is read alike is only
-  tested.
+  given the same options. That every way to escape a character is read alike is only tested.
 - Each namespace that's used has one prefix, which no other has. Apart from `xml`, it's declared
   once, on the innermost element that holds all its uses, counting those in marked values.
-- Each start tag has just those declarations, and any `xmlns=""`. Each name in it has its
-  namespace's prefix, which is empty for the default namespace.
-- If there's a default, no attribute is in it. It's in force at each name that's in it, and at no
-  element or marked name that's in no namespace. `xmlns=""` is only under its declaration, on an
-  element with such a name. That only the outermost of those get one is only tested.
-- A prefix that you ask for a used namespace goes to it, or to another used one for which you asked
-  the same. The only exceptions are XML's own namespace, and one that can't be the default for the
-  reasons above. Which of two gets it, and what the other gets, are only tested.
+- A start tag has no other declarations, apart from `xmlns=""`. Each name in it is written with its
+  namespace's prefix, or with none if that's the default.
+- A default namespace never changes which namespace an element, an attribute or a marked name is
+  in. `xmlns=""` is only written under a default, on an element whose own name or marked value has
+  a name in no namespace. That only the outermost of those get it is only tested.
+- If the document uses a namespace, it gets the prefix that you ask for, except in the three cases
+  under "Choosing a prefix". If you ask for one prefix for two namespaces, one of them gets it.
+  Which one, and what a namespace gets in those three cases, are only tested.
 - An escaped text or value stands for just the characters that it was made from, and can't be taken
   for markup.
 
 **Proved of the options** (src/spacing.stet says what's blank, and what's a container):
-- The indenting for `tidy -i` drops just the blank texts in containers. It adds one blank text
-  before each of a container's other children and before its end tag, and changes nothing else.
-  Which white space it adds is only tested.
-- `diff -i` only drops blank texts, and each node that's left keeps its place in the file. Which
-  blank texts it drops, and which declarations are in force at what's left, are only tested.
+- `tidy -i` drops the blank texts in containers. It adds one blank text before each of a
+  container's other children and before its end tag, and changes nothing else. Which white space it
+  adds is only tested.
+- `diff -i` ignores nothing but blank texts. That it ignores just the right ones is only tested.
 - Without `-i`, neither of those steps is run.
-- `-c` holds back only comments and texts. It joins the texts whole and in order, with the place of
-  the first. That it then passes on that text, and all the rest, is only tested.
+- When `-c` joins the texts around a comment, it keeps them whole and in order, with the place of
+  the first. That nothing but the comments is missing from the result is only tested.
 
 **Proved of the commands:**
-- `diff` has a report exactly when the two documents differ, as they were read and after what the
-  options drop. It only exits with 0 if it has none, and its search for a prefix with two meanings
-  found nothing.
-- The report is made for the first node that differs, and has the line and column where the parser
-  says that node starts. The search of two sorted lists of attributes finds the first that differs.
-  The report's path and its wording of each side are only tested.
-- At a tag or a text, that search passes over no prefix that seems to be used and has a different
-  address in each file. What it reports are two different addresses, which the prefix has there.
-  It finds nothing if both files have the same declarations at the same nodes, as a copy does.
-  Only tests cover which prefixes seem to be used, that the search visits each node in order with
-  the declarations that were in force there, and the wording and places in `can't tell`.
-- If decoding or reading refuses a document, the command fails and prints nothing on standard
-  output. Otherwise it prints at most one tidy form or one report there.
-- `tidy` only succeeds once it has printed, and `diff` only exits with 1 once it has. They only fail
-  for a bad mark, `--keep-space` name or `--prefix`, a file that's unreadable or refused, lost
-  output, `diff - -`, or a prefix that the search found. `diff` only says that it can't tell if it
-  has no report.
+- `diff` reports a difference exactly when the two documents differ, as they were read and after
+  what the options drop.
+- The report is for the first tag, text, comment or instruction that differs. Its line and column
+  are counted correctly from the place that reading noted. The first attribute that differs, in
+  sorted order, is found correctly. The path, names and values that it shows are only tested.
+- `diff` only calls two files the same if it finds no difference, and no prefix with two meanings.
+  It only says that it can't tell if it finds no difference.
+- When `diff` checks a tag or a text for a prefix with two meanings, it misses none that seems to be
+  used there, and those that it finds do have two different addresses. It finds none between a file
+  and its copy. Only tests cover that it checks every tag and text, with the right declarations,
+  which prefixes seem to be used, and the wording and places in `can't tell`.
+- If a document is refused, the command fails and prints nothing on standard output. Otherwise it
+  prints at most one tidy form or one report there.
+- `tidy` only succeeds once it has printed, and `diff` only exits with 1 once it has.
+- Once the command line is accepted, a command only fails for a bad `--names`, `--keep-space` or
+  `--prefix`, a file that's unreadable or refused, lost output, `diff - -`, or `can't tell`.
 
 **Checked on every run:** before `tidy` prints anything, it reads its own output back, and stops
 unless that has the same names, values, text, comments and instructions as it read from the input,
 with the changes that `-c` and `-i` make. That's what covers the output beyond its start tags. It
 uses the same parser for both, and the check itself is only tested.
 
-**Only tested:** decoding and parsing, which documents are accepted and refused, the places of nodes
-and mistakes, reading `--names`, `--keep-space` and `--prefix`, which word a prefix gets, the
-warnings, that tidying twice changes nothing, that documents that differ only in what the options
-ignore tidy alike, that `diff` exits with 1 exactly when the tidy forms differ, and speed.
+**Only tested:** decoding and parsing, which documents are accepted and refused, the places of
+mistakes, reading `--names`, `--keep-space` and `--prefix`, which word a prefix gets, the warnings,
+that tidying twice changes nothing, that documents that differ only in what the options ignore tidy
+alike, that `diff` exits with 1 exactly when the tidy forms differ, and speed.
 - A plain model gives the exact output, and the place of the first difference, for random spellings
   of random documents. They have clashing prefixes, `xml:` names, comments, instructions and marks.
   It also gives the output for random `--prefix` options, which often clash.
