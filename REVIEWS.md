@@ -57,3 +57,52 @@ README.md or NOTES.md names each of these, and each could hurt a user. The worst
    with a warning, and one with declarations of its own can't be read at all.
 8. **`tidy -i` can take over 100 times the file's size in memory.** 20 MB of empty elements,
    40 deep, took 2.3 GB.
+
+## 2027-01-07, second review, at 4095e4e
+
+Two more small bugs. Neither loses data or gives a wrong verdict. The code hasn't changed since the
+review above, so its bugs and gaps still stand.
+
+### What I tried
+- The whole text of `diff`'s report (path, excerpts, lines and columns) against a model that takes
+  its places from Expat, for 15,000 random pairs in UTF-8 and UTF-16, with LF, CR and CRLF. All
+  matched, but for 78 of the 3,000 that could have empty CDATA sections. See bug 1.
+- A document cut short at every byte, in four encodings. Each cut was refused, with a place.
+- Documents inside documents, six deep, by escapes and by CDATA, and two documents in one file.
+- Links, link loops, odd file names, the program piped into itself, slow and non-blocking pipes,
+  closed streams, signals, and limits on memory and on the output's size.
+- Unicode spaces in marked values, huge or padded character numbers, and options that are split
+  around the command.
+- 2.2 GB of text (20 s), a mistake at column 4,400,000,004, and 2.5 million uses of the longest
+  address (2 s).
+
+### Bugs
+1. **`diff` gives the wrong column just after an empty CDATA section,** for an end tag, a comment or
+   an instruction. Exports often write an empty field that way.
+   - Input: `diff l r`, where l is `<a><![CDATA[]]></a>` and r is `<a>x</a>`.
+   - Right: `l:1:16: the end of the element`. NOTES.md says that the column is where the tag starts,
+     and a start tag in the same place does get 16.
+   - Seen: `l:1:4`, which is the CDATA section. So it is for `<a><![CDATA[]]><!--x--></a>` and
+     `<a><![CDATA[]]><?p x?></a>`. The line and the exit code are right.
+2. **Running out of memory exits with 102, not 2.**
+   - Input: `ulimit -v 400000`, and then `diff f f`, where f is `<r>`, 3,000,000 copies of
+     `<e a="1">x</e>`, and `</r>` (42 MB).
+   - Right: README.md says that the exit code is 2 "for any other trouble".
+   - Seen: "The program ran out of memory", a stack trace, and 102. A script that only tests for 1
+     and 2 would miss it. That's Stet's own code for this, so it may be README.md that should change.
+
+### More known gaps, for the owner to decide
+README.md or NOTES.md gives the rule behind each of these. The worst is first.
+1. **An unmarked prefix can get another namespace, and not just lose its declaration.** `tidy` turns
+   `<o:a xmlns:o="urn:shop:1" xmlns:shop="urn:shop:2" v="shop:T"/>` into
+   `<shop:a xmlns:shop="urn:shop:1" v="shop:T"/>`, so `v` now names version 1's `T`, and a later
+   reader finds nothing wrong. So does `xsi:type`. There's the usual warning, and the exit code is 0.
+2. **The guess misses a prefix before a digit, or straight after a word.** For `v="p:123"`, and for
+   the text `参见p:Item` in a language without spaces, `diff` exits with 0 and no warning, though `p`
+   has a different address in each file.
+3. **`diff -i` still reports indentation in an element that holds only a comment,** even with `-c`.
+   `<deps>`, `<!-- none -->` and `</deps>` on three lines differ if one file is indented by tabs and
+   the other by spaces. If one file adds a child after the comment, the report shows the
+   indentation and not the child.
+4. **XML 1.1's line ending U+0085 becomes an ordinary character, with no warning.** In a 1.1
+   document, `diff` calls it the same as `&#x85;`, and `tidy` writes it under `version="1.0"`.
